@@ -1,0 +1,116 @@
+// The day's crew, and the file that lists it:
+//
+//     first call: 07:00
+//     grace: 5m
+//
+//     Camera: rest 11h, walk 20m
+//       Ana Ruiz
+import unicode
+import ./clock { ClockTime }
+import ./turnaround { Grace, Minutes, Terms }
+
+pub data Person { name: Text, department: Text, terms: Terms }
+
+// `people` is in the file's order, so each department's are together.
+pub data Crew { first_call: ClockTime, people: List<Person> }
+
+pub table Problem  | message: Str {
+  unknown_line     | "expected a setting, a department or an indented name"
+  bad_first_call   | "the first call has to be a time of day, such as 07:00"
+  bad_grace        | "the grace has to be from 0m to 14m"
+  repeated_setting | "this setting was already given"
+  missing_settings | "\"first call:\" and \"grace:\" have to come before the departments"
+  bad_department   | "expected a department such as \"Camera: rest 10h30m, walk 15m\""
+  no_department    | "this name isn't under a department"
+  bad_name         | "a name can't be blank, or have a colon or a control character"
+  repeated_name    | "a person or a department already has this name"
+  nobody           | "the file ends without naming anyone"
+}
+
+pub data BadCrewFile { line_number: Int, problem: Problem }
+
+// Two spellings are the same name if they differ only in case or spacing.
+pub fn name_key(name: Str) -> Text { unicode.name_key(unicode.words(name).join(" ")) }
+
+pub fn parse(text: Str) -> Crew {
+  lines = text.trim_prefix("\u{feff}").lines()
+  var draft = Draft {}
+  for index, line in lines {
+    draft.add_line(line) catch problem { fail BadCrewFile { line_number: index + 1, problem } }
+  }
+
+  if draft.first_call is some(first_call) and not draft.people.is_empty() {
+    return Crew { first_call, people: draft.people }
+  }
+
+  fail BadCrewFile { line_number: max(lines.size, 1), problem: :nobody }
+}
+
+type Department { name: Text, terms: Terms }
+
+// What the lines so far have said. `department` is the latest one, which the next name joins.
+type Draft {
+  first_call: ClockTime? = none,
+  grace: Grace? = none,
+  department: Department? = none,
+  people: List<Person> = [],
+  name_keys: Set<Text> = Set(),
+}
+
+fn Draft.add_line(edit self, line: Str) {
+  content = unicode.trim(line)
+  if content.is_empty() or content.starts_with("#") { return }
+  if not line.starts_with(content) { return @add_person(content) }
+
+  (label, some(value)) = content.cut(':') else fail Problem.unknown_line
+  match name_key(label) {
+    "first call" => @set_first_call(value.trim())
+    "grace" => @set_grace(value.trim())
+    else => @start_department(label, value)
+  }
+}
+
+fn Draft.set_first_call(edit self, value: Str) {
+  if @first_call is not none { fail Problem.repeated_setting }
+  minute = clock.parse_time(value) else fail Problem.bad_first_call
+  @first_call = ClockTime.of(minute) else fail Problem.bad_first_call
+}
+
+fn Draft.set_grace(edit self, value: Str) {
+  if @grace is not none { fail Problem.repeated_setting }
+  length = clock.parse_length(value) else fail Problem.bad_grace
+  @grace = Grace.of(length) else fail Problem.bad_grace
+}
+
+fn Draft.start_department(edit self, label: Str, value: Str) {
+  (some(_), some(grace)) = (@first_call, @grace) else fail Problem.missing_settings
+  (rest_part, some(walk_part)) = value.cut(',') else fail Problem.bad_department
+  rest = labeled_length("rest", rest_part) else fail Problem.bad_department
+  allowance = labeled_length("walk", walk_part) else fail Problem.bad_department
+  name = @reserve_name(label)
+  @department = Department { name, terms: Terms { rest, allowance, grace } }
+}
+
+fn labeled_length(label: Str, text: Str) -> Minutes? {
+  lower = text.trim().lower_ascii()
+  clock.parse_length((try lower.strip_prefix(label)).trim())
+}
+
+fn Draft.add_person(edit self, written: Str) {
+  department = @department else fail Problem.no_department
+  name = @reserve_name(written)
+  @people.push(Person { name, department: department.name, terms: department.terms })
+}
+
+// People and departments are typed at the same prompt, so no two of either may share a name.
+// Refusing a colon catches a department's line that was indented by mistake, whose people would
+// otherwise get the rest period of the department above.
+fn Draft.reserve_name(edit self, written: Str) -> Text {
+  name = unicode.words(written).join(" ")
+  if name.is_empty() or name.chars.any(c => c == ':' or c.is_unsafe_to_print()) {
+    fail Problem.bad_name
+  }
+
+  if not @name_keys.add(name_key(name)) { fail Problem.repeated_name }
+  name
+}
