@@ -1,0 +1,50 @@
+// The text that the assistant director reads.
+import unicode
+import ./clock { call_text, length_text, time_text }
+import ./sheet { Row, Sheet }
+import ./turnaround { Terms, Wrap }
+
+// The whole crew by department, with each person's times.
+pub fn listing(sheet: Sheet) -> Text {
+  var text = ""
+  for department in sheet.rows.chunks_by(row => row.person.department[..]) {
+    person = department[0].person
+    rest = length_text(person.terms.rest)
+    allowance = length_text(person.terms.allowance)
+    text.add("{person.department} (rest {rest}, walk {allowance})\n{people(department)}")
+  }
+
+  text + whole_crew(sheet)
+}
+
+// A line for each person, and then the whole crew's call.
+pub fn calls(sheet: Sheet, name: Str) -> Text { people(sheet.rows_of(name)) + whole_crew(sheet) }
+
+fn people(rows: [Row]) -> Text {
+  lines = unicode.format_table(rows.map(row => cells(row)), []).lines().map(line => "  {line}\n")
+  lines.join("")
+}
+
+fn cells(row: Row) -> List<Text> {
+  wrap = row.wrap else return [row.person.name, "not out"]
+  terms = row.person.terms
+  [
+    row.person.name,
+    "out {wrap_text(terms, wrap)}",
+    "counts as {time_text(turnaround.effective_out(terms, wrap))}",
+    "call {call_text(turnaround.earliest_call(terms, wrap))}",
+  ]
+}
+
+fn wrap_text(terms: Terms, wrap: Wrap) -> Text {
+  out = time_text(wrap.out)
+  if wrap.is_walking { "{out} + {length_text(terms.allowance)} walk" } else { out }
+}
+
+fn whole_crew(sheet: Sheet) -> Text {
+  call = sheet.crew_call() else return "Whole crew: nobody is out yet."
+  match sheet.still_working() {
+    0 => "Whole crew: earliest call {call_text(call)}. Everyone is out."
+    count => "Whole crew: earliest call {call_text(call)} so far, with {count} not out."
+  }
+}
