@@ -1,0 +1,38 @@
+// What a typed line asks for.
+import unicode
+import ./clock
+import ./turnaround { Wrap }
+
+// Each name is as it was typed, and hasn't been looked up yet.
+pub type Command = blank | help | list | done | mark_out(name: Text, Wrap) | show(name: Text)
+
+pub fn parse(line: Str) -> Command {
+  words = unicode.words(line)
+  if parse_entry(words) is some(entry) { return entry }
+
+  typed = words.join(" ")
+  match typed.lower_ascii() {
+    "" => :blank
+    "help" | "?" => :help
+    "list" => :list
+    "done" | "quit" => :done
+    else => :show(typed)
+  }
+}
+
+// Reads NAME TIME [am|pm] [walk] from its end, since a name may have any words in it.
+fn parse_entry(words: [Str]) -> Command? {
+  (before_walk, walk) = split_last(words, ["walk", "walking", "w"])
+  (before_half, half) = split_last(before_walk, ["am", "pm"])
+  if before_half.size < 2 { return none }
+
+  time_index = before_half.size - 1
+  out = try clock.parse_time("{before_half[time_index]}{half else ""}")
+  :mark_out(before_half[..time_index].join(" "), Wrap { out, is_walking: walk is not none })
+}
+
+// Takes off the last word, if it's one of the choices.
+fn split_last(words: [Str], choices: [Str]) -> ([Str], Text?) {
+  last = (words.last() else return (words, none)).lower_ascii()
+  if choices.has(last) { (words[..words.size - 1], last) } else { (words, none) }
+}

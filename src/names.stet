@@ -1,0 +1,29 @@
+// Finds the person or the department that's meant by what has been typed.
+import ./crew { Person, name_key }
+
+// Every department and person in the crew file's order, with each name under its key.
+pub type Directory { names: Map<Text, Text> }
+
+pub fn Directory.new(people: [Person]) -> Directory {
+  var names = Map<Text, Text>()
+  for person in people {
+    names[name_key(person.department)] = person.department
+    names[name_key(person.name)] = person.name
+  }
+
+  Directory { names }
+}
+
+// The names that begin with what's typed, or that have a later word, such as a surname, that does.
+pub fn Directory.completions(self, typed: Str) -> List<Text> {
+  start = name_key(typed)
+  later_start = " {start}"
+  @names.filter_map((key, name) => {
+    if key.starts_with(start) or key.contains(later_start) { name } else { none }
+  })
+}
+
+// Who could be meant. A whole name wins, or a Sam could never be told from a Samantha.
+pub fn Directory.matches(self, typed: Str) -> List<Text> {
+  if @names.get(name_key(typed)) is some(name) { [name] } else { @completions(typed) }
+}
