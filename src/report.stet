@@ -20,6 +20,23 @@ pub fn listing(sheet: Sheet) -> Text {
 // A line for each person, and then the whole crew's call.
 pub fn calls(sheet: Sheet, name: Str) -> Text { people(sheet.rows_of(name)) + whole_crew(sheet) }
 
+// Names each time that the entry would overwrite.
+pub fn overwrite_question(sheet: Sheet, name: Str, typed: Wrap) -> Text {
+  rows = sheet.rows_of(name)
+  var lines = rows.filter_map(row => already_out(row))
+  if lines.size < rows.size {
+    lines.push("The rest of {name} will be marked out either way.")
+  }
+
+  out = time_text(clock.place_in_day(typed.out, sheet.first_call))
+  lines.push("Overwrite with {out}{if typed.is_walking { " walking" } else { "" }}?")
+  lines.join("\n")
+}
+
+fn already_out(row: Row) -> Text? {
+  "{row.person.name} is already out at {wrap_text(row.person.terms, try row.wrap)}."
+}
+
 fn people(rows: [Row]) -> Text {
   lines = unicode.format_table(rows.map(row => cells(row)), []).lines().map(line => "  {line}\n")
   lines.join("")

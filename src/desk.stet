@@ -1,0 +1,82 @@
+// Turns each typed line into a change to the sheet and a reply. It does no input or output.
+import printf
+import ./command
+import ./crew { Crew }
+import ./names { Directory }
+import ./report
+import ./sheet { Row, Sheet }
+import ./turnaround { Wrap }
+
+const help = """
+  NAME TIME        mark a person or a whole department out, at 19:07, 1907 or 7:07pm
+  NAME TIME walk   the same, for a walking wrap
+  NAME             show their call again
+  list             show the whole crew
+  done             show the whole crew, and leave
+  The start of a first name or a surname will do, if it fits only one name.
+  """
+
+pub type Desk { pub readonly sheet: Sheet, pub readonly directory: Directory }
+
+// An entry that would overwrite a time, and so waits for `Desk.settle`.
+pub type Question { pub readonly text: Text, name: Text, wrap: Wrap }
+
+pub type Reply = silence | say(Text) | ask(Question) | leave
+
+type Refusal { message: Text }
+
+pub fn Desk.new(crew: Crew) -> Desk {
+  Desk { sheet: Sheet.new(crew), directory: Directory.new(crew.people) }
+}
+
+spec fn keeps_entered_times(before: [Row], after: [Row]) -> Bool {
+  after.size == before.size
+    and every index, row in before { row.wrap is none or after[index] == row }
+}
+
+pub fn Desk.respond(edit self, line: Str) -> Reply {
+  // No line by itself can change a time that's been entered.
+  claim keeps_entered_times(old @sheet.rows, @sheet.rows)
+
+  match command.parse(line) {
+    :blank => Reply.silence
+    :help => :say(help)
+    :list => :say(report.listing(@sheet))
+    :done => :leave
+    :show(typed) => :say(report.calls(@sheet, @resolve(typed)))
+    :mark_out(typed, wrap) => @mark_out(@resolve(typed), wrap)
+  } catch refusal {
+    :say(refusal.message)
+  }
+}
+
+// After a no, those in the department who weren't out yet are still marked out.
+pub fn Desk.settle(edit self, question: Question, is_yes: Bool) -> Text {
+  claim is_yes or keeps_entered_times(old @sheet.rows, @sheet.rows)
+
+  @sheet.mark_out(question.name, question.wrap, overwrite: is_yes)
+  report.calls(@sheet, question.name)
+}
+
+fn Desk.mark_out(edit self, name: Str, wrap: Wrap) -> Reply {
+  if @sheet.rows_of(name).any(row => row.wrap is not none) {
+    return :ask(Question { text: report.overwrite_question(@sheet, name, wrap), name, wrap })
+  }
+
+  @sheet.mark_out(name, wrap, overwrite: false)
+  :say(report.calls(@sheet, name))
+}
+
+// The one name that's meant, as the crew file spells it.
+fn Desk.resolve(self, typed: Str) -> Text {
+  quoted = "\"{printf.replace_control_chars(typed)}\""
+  match @directory.matches(typed) {
+    [name] => name
+    [] => fail Refusal {
+      message: "Nothing entered: {quoted} isn't on the list. Type NAME TIME, or help.",
+    }
+    several => fail Refusal {
+      message: "Nothing entered: {quoted} could be {several.join(" or ")}.",
+    }
+  }
+}

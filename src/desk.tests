@@ -1,0 +1,57 @@
+import ./samples
+
+fn new_desk() -> Desk { Desk.new(samples.small_crew()) }
+fn Desk.outs(self) -> List<Int?> { @sheet.rows.map(row => row.wrap?.out) }
+
+fn Desk.question_for(edit self, line: Str) -> Question {
+  :ask(question) = @respond(line) else panic("it should have asked")
+  question
+}
+
+test "an entry is answered with the person's call and the crew's" {
+  var desk = new_desk()
+  reply = Reply.say("""
+      Ana Ruiz  out 19:07  counts as 19:15  call 06:15 tomorrow
+    Whole crew: earliest call 06:15 tomorrow so far, with 3 not out.
+    """)
+  expect desk.respond("ana 19:07") == reply
+  expect desk.respond("ruiz") == reply
+}
+
+test "a name that's unknown or unclear enters nothing" {
+  var desk = new_desk()
+  expect desk.respond("an 19:07") == :say("Nothing entered: \"an\" could be Ana Ruiz or Andy Bell.")
+  expect desk.respond("ana 19:77")
+    == :say("Nothing entered: \"ana 19:77\" isn't on the list. Type NAME TIME, or help.")
+  expect desk.respond("\u{1b}c 19:07")
+    == :say("Nothing entered: \"\u{fffd}c\" isn't on the list. Type NAME TIME, or help.")
+  expect desk.outs() == [none, none, none, none]
+}
+
+test "it asks before overwriting a person's time" {
+  var desk = new_desk()
+  _ = desk.respond("ana 19:07 walk")
+  question = desk.question_for("ana 00:30")
+  expect question.text
+    == "Ana Ruiz is already out at 19:07 + 20m walk.\nOverwrite with 00:30 tomorrow?"
+
+  is_yes = each(false, true)
+  _ = desk.settle(question, is_yes)
+  expect desk.outs() == [if is_yes { 1470 } else { 1147 }, none, none, none]
+}
+
+test "the rest of a department is marked out after a yes or a no" {
+  var desk = new_desk()
+  _ = desk.respond("andy 19:00")
+  question = desk.question_for("grip 20:00 walk")
+  expect question.text == """
+    Andy Bell is already out at 19:00.
+    The rest of Grip will be marked out either way.
+    Overwrite with 20:00 walking?
+    """
+  expect desk.outs() == [none, none, 1140, none]
+
+  is_yes = each(false, true)
+  _ = desk.settle(question, is_yes)
+  expect desk.outs() == [none, none, if is_yes { 1200 } else { 1140 }, 1200]
+}
