@@ -4,8 +4,9 @@ import cli
 import io
 import system
 import ./crew
+import ./desk { Desk }
+import ./keyboard { Keyboard }
 import ./report
-import ./sheet { Sheet }
 
 // Takes each crew member's out time at wrap, and replies with their earliest legal call.
 data Options {
@@ -22,6 +23,28 @@ fn main() -> u8 {
     return io.report(2, "wrapdesk: crew file, line {e.line_number}: {message}")
   }
 
-  Console.print(report.listing(Sheet.new(todays_crew)))
-  0
+  var desk = Desk.new(todays_crew)
+  Console.print(report.listing(desk.sheet))
+  Console.print("Type a name or a department and its out time, or help.")
+
+  // Nothing is saved, so the sheet is printed even if the input breaks.
+  var exit_code: u8 = 0
+  take_entries(edit desk) catch e { exit_code = io.report(1, "wrapdesk: {e}") }
+  Console.print("\n{report.listing(desk.sheet)}")
+  exit_code
+}
+
+fn take_entries(edit desk: Desk) {
+  var keyboard = Keyboard.new()
+  while keyboard.read_line() is some(line) {
+    match desk.respond(line) {
+      :silence => {}
+      :say(text) => Console.print(text)
+      :ask(question) => match keyboard.confirm(question.text) {
+        some(is_yes) => Console.print(desk.settle(question, is_yes))
+        none => Console.print("Nothing entered: the question wasn't answered.")
+      }
+      :leave => return
+    }
+  }
 }
