@@ -36,7 +36,7 @@ fn main() -> u8 {
 
 fn take_entries(edit desk: Desk) {
   var keyboard = Keyboard.new()
-  while keyboard.read_line() is some(line) {
+  while keyboard.read_line(desk) is some(line) {
     match desk.respond(line) {
       :silence => {}
       :say(text) => Console.print(text)

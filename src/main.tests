@@ -1,5 +1,8 @@
 // These tests run the real main on a simulated machine.
-import server/scenarios { CommandResult, run_command }
+import extra/tui
+import server/scenarios {
+  CommandResult, HostProcess, becomes_true, run_command, start_command, write_file,
+}
 import ./samples
 
 const opening_list = """
@@ -86,5 +89,87 @@ test "it doesn't start without a good crew file" with scenarios {
       exit_code: 2,
       stderr: "wrapdesk: crew file, line 2: the grace has to be from 0m to 14m\n",
     }
+  })
+}
+
+fn screen(app: HostProcess) -> Text {
+  var pane = tui.Pane.new(80, 24, 0)
+  _ = pane.push(app.terminal_output().bytes)
+  pane.frame(0).text().lines().map(line => line.trim_end()).join("\n").trim_end()
+}
+
+// Types the keys, and waits for the screen to end with the text.
+fn press(app: HostProcess, keys: Str, expected: Str) {
+  app.type_text(keys)
+  _ = becomes_true(1s, () => screen(app).ends_with(expected))
+  expect screen(app).last_bytes(expected.size) == expected
+}
+
+fn at_terminal(arguments: Str = "crew") -> HostProcess {
+  app = start_command(arguments, has_terminal: true)
+  press(app, "", "out>")
+  app
+}
+
+const right_arrow = "\u{1b}[C"
+const ctrl_c = "\u{3}"
+const ctrl_d = "\u{4}"
+
+test "a name completes as it's typed, and those still working come first" with scenarios {
+  on_set(() => {
+    app = at_terminal()
+    press(app, "A", "out> Ana Ruiz")
+    press(app, "{right_arrow} 19:07\r", "06:15 tomorrow so far, with 3 not out.\nout>")
+    press(app, "a", "out> andy bell")
+    press(app, "{right_arrow} 21:00\r", "07:00 tomorrow so far, with 2 not out.\nout>")
+    app.type_text(ctrl_d)
+    expect app.wait_for_exit(1s) == 0
+  })
+}
+
+test "Tab completes a surname or a department, or lists the choices" with scenarios {
+  on_set(() => {
+    write_file("bells", "{samples.crew_file}\n  Anders Bell")
+    app = at_terminal("bells")
+    press(app, "oka\t19:00", "out> Cam Okafor 19:00")
+    press(app, "{ctrl_c}gr\t19:00", "out> Grip 19:00")
+
+    // What's typed has to stay, though both names begin with the same letters.
+    press(app, "{ctrl_c}b\t", "out> b\n     Andy Bell     Anders Bell")
+  })
+}
+
+test "on a terminal, only a yes overwrites" with scenarios {
+  on_set(() => {
+    app = at_terminal()
+    press(app, "ana 19:00\r", "06:00 tomorrow so far, with 3 not out.\nout>")
+    for (keys, reply) in [
+      ("\r", "06:00 tomorrow so far, with 3 not out."),
+      ("n\r", "06:00 tomorrow so far, with 3 not out."),
+      (ctrl_c, "Nothing entered: the question wasn't answered."),
+      ("y\r", "07:00 tomorrow so far, with 3 not out."),
+    ] {
+      press(app, "ana 20:00\r", "Ana Ruiz is already out at 19:00.\nOverwrite with 20:00? [y/N]")
+      press(app, keys, "{reply}\nout>")
+    }
+  })
+}
+
+test "each line of a paste is an entry" with scenarios {
+  on_set(() => {
+    press(
+      at_terminal(),
+      "\u{1b}[200~camera 19:00\ngrip 21:00\u{1b}[201~\r",
+      "Everyone is out.\nout>",
+    )
+  })
+}
+
+test "a terminal that can't edit lines still takes entries" with scenarios {
+  on_set(() => {
+    app = start_command("TERM=dumb crew", has_terminal: true)
+    app.type_text("ana 19:00\rana 20:00\ry\rdone\r")
+    expect app.wait_for_exit(1s) == 0
+    expect app.stdout().contains("out 20:00  counts as 20:00  call 07:00 tomorrow")
   })
 }
