@@ -4,11 +4,22 @@ import ./clock
 import ./turnaround { Wrap }
 
 // Each name is as it was typed, and hasn't been looked up yet.
-pub type Command = blank | help | list | done | mark_out(name: Text, Wrap) | show(name: Text)
+pub type Command =
+  | blank
+  | help
+  | list
+  | done
+  | mark_out(name: Text, Wrap)
+  | clear(name: Text)
+  | show(name: Text)
 
 pub fn parse(line: Str) -> Command {
   words = unicode.words(line)
   if parse_entry(words) is some(entry) { return entry }
+
+  if words.size > 1 and words[0].equals_no_case_ascii("clear") {
+    return :clear(words[1..].join(" "))
+  }
 
   typed = words.join(" ")
   match typed.lower_ascii() {

@@ -9,7 +9,7 @@ test "a last word makes it a walking wrap" {
 }
 
 test "a name may look like a command or a time" {
-  name = each("List", "Done", "Jo Walk", "Unit 2", "Driver 1900")
+  name = each("List", "Done", "Clear Day", "Jo Walk", "Unit 2", "Driver 1900")
   expect parse("{name} 19:07") == :mark_out(name, Wrap { out: 1147 })
 }
 
@@ -19,6 +19,7 @@ test "a line that isn't quite an entry marks nobody out" {
 }
 
 expect parse(" ") == :blank
+expect parse("Clear Ana Ruiz") == :clear("Ana Ruiz")
 expect parse("LIST") == :list
 expect parse("?") == :help
 expect parse("done") == :done

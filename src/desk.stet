@@ -11,6 +11,7 @@ const help = """
   NAME TIME        mark a person or a whole department out, at 19:07, 1907 or 7:07pm
   NAME TIME walk   the same, for a walking wrap
   NAME             show their call again
+  clear NAME       take back a time that was entered by mistake
   list             show the whole crew
   done             show the whole crew, and leave
   The start of a first name or a surname will do, if it fits only one name.
@@ -18,8 +19,10 @@ const help = """
 
 pub type Desk { pub readonly sheet: Sheet, pub readonly directory: Directory }
 
-// An entry that would overwrite a time, and so waits for `Desk.settle`.
-pub type Question { pub readonly text: Text, name: Text, wrap: Wrap }
+// A change to a time that's been entered, which waits for `Desk.settle`.
+pub type Question { pub readonly text: Text, name: Text, change: Change }
+
+type Change = overwrite(Wrap) | clear
 
 pub type Reply = silence | say(Text) | ask(Question) | leave
 
@@ -44,6 +47,7 @@ pub fn Desk.respond(edit self, line: Str) -> Reply {
     :list => :say(report.listing(@sheet))
     :done => :leave
     :show(typed) => :say(report.calls(@sheet, @resolve(typed)))
+    :clear(typed) => @offer_to_clear(@resolve(typed))
     :mark_out(typed, wrap) => @mark_out(@resolve(typed), wrap)
   } catch refusal {
     :say(refusal.message)
@@ -54,17 +58,27 @@ pub fn Desk.respond(edit self, line: Str) -> Reply {
 pub fn Desk.settle(edit self, question: Question, is_yes: Bool) -> Text {
   claim is_yes or keeps_entered_times(old @sheet.rows, @sheet.rows)
 
-  @sheet.mark_out(question.name, question.wrap, overwrite: is_yes)
+  match question.change {
+    :overwrite(wrap) => @sheet.mark_out(question.name, wrap, overwrite: is_yes)
+    :clear => if is_yes { @sheet.clear(question.name) }
+  }
+
   report.calls(@sheet, question.name)
 }
 
 fn Desk.mark_out(edit self, name: Str, wrap: Wrap) -> Reply {
-  if @sheet.rows_of(name).any(row => row.wrap is not none) {
-    return :ask(Question { text: report.overwrite_question(@sheet, name, wrap), name, wrap })
+  if @sheet.has_time_for(name) {
+    text = report.overwrite_question(@sheet, name, wrap)
+    return :ask(Question { text, name, change: :overwrite(wrap) })
   }
 
   @sheet.mark_out(name, wrap, overwrite: false)
   :say(report.calls(@sheet, name))
+}
+
+fn Desk.offer_to_clear(self, name: Str) -> Reply {
+  if not @sheet.has_time_for(name) { return :say("{name} has no time to clear.") }
+  :ask(Question { text: report.clear_question(@sheet, name), name, change: :clear })
 }
 
 // The one name that's meant, as the crew file spells it.

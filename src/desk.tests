@@ -55,3 +55,17 @@ test "the rest of a department is marked out after a yes or a no" {
   _ = desk.settle(question, is_yes)
   expect desk.outs() == [none, none, if is_yes { 1200 } else { 1140 }, 1200]
 }
+
+test "a time that was entered by mistake can be cleared, after a yes" {
+  var desk = new_desk()
+  expect desk.respond("clear grip") == :say("Grip has no time to clear.")
+  _ = desk.respond("ana 19:00")
+  _ = desk.respond("andy 23:00")
+  question = desk.question_for("clear grip")
+  expect question.text == "Andy Bell is already out at 23:00.\nClear this time?"
+
+  is_yes = each(false, true)
+  reply = desk.settle(question, is_yes)
+  expect desk.outs() == [1140, none, if is_yes { none } else { 1380 }, none]
+  expect reply.contains("earliest call {if is_yes { "06:00" } else { "09:00" }} tomorrow")
+}

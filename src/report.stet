@@ -33,6 +33,11 @@ pub fn overwrite_question(sheet: Sheet, name: Str, typed: Wrap) -> Text {
   lines.join("\n")
 }
 
+pub fn clear_question(sheet: Sheet, name: Str) -> Text {
+  lines = sheet.rows_of(name).filter_map(row => already_out(row))
+  "{lines.join("\n")}\nClear {if lines.size == 1 { "this time" } else { "these times" }}?"
+}
+
 fn already_out(row: Row) -> Text? {
   "{row.person.name} is already out at {wrap_text(row.person.terms, try row.wrap)}."
 }

@@ -19,6 +19,10 @@ pub fn Sheet.new(crew: Crew) -> Sheet {
 
 pub fn Sheet.rows_of(self, name: Str) -> List<Row> { @rows.filter(row => row.answers_to(name)) }
 
+pub fn Sheet.has_time_for(self, name: Str) -> Bool {
+  @rows.any(row => row.answers_to(name) and row.wrap is not none)
+}
+
 // Marks a person or a department out. Those who are already out keep their time, unless
 // `overwrite` is set.
 pub fn Sheet.mark_out(edit self, name: Str, typed: Wrap, overwrite: Bool) {
@@ -35,6 +39,18 @@ pub fn Sheet.mark_out(edit self, name: Str, typed: Wrap, overwrite: Bool) {
   wrap = Wrap { ..typed, out: clock.place_in_day(typed.out, @first_call) }
   for edit row in @rows {
     if row.answers_to(name) and (overwrite or row.wrap is none) { row.wrap = wrap }
+  }
+}
+
+// Takes back the times of a person or a department.
+pub fn Sheet.clear(edit self, name: Str) {
+  claim @rows.size == old @rows.size
+  claim every index, before in old @rows {
+    @rows[index] == if before.answers_to(name) { Row { ..before, wrap: none } } else { before }
+  }
+
+  for edit row in @rows {
+    if row.answers_to(name) { row.wrap = none }
   }
 }
 
