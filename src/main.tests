@@ -3,6 +3,7 @@ import extra/tui
 import server/scenarios {
   CommandResult, HostProcess, becomes_true, run_command, start_command, write_file,
 }
+import ./model
 import ./samples
 
 const opening_list = """
@@ -172,4 +173,25 @@ test "a terminal that can't edit lines still takes entries" with scenarios {
     expect app.wait_for_exit(1s) == 0
     expect app.stdout().contains("out 20:00  counts as 20:00  call 07:00 tomorrow")
   })
+}
+
+test "the closing sheet has the model's calls, for any crew rules and entries" (day: model.Day)
+    with scenarios {
+  (typed, calls, crew_call) = day.play()
+  on_set(() => {
+    write_file("day", day.crew_file())
+    run = run_command("day", input: typed)
+    expect run.exit_code == 0
+
+    lines = run.stdout.lines()
+    [_, ann, bob, _, cyd, whole_crew] = lines.last_items(6) else panic("the sheet has six lines")
+    expect [ann, bob, cyd].map(line => call_in(line)) == calls
+    expect call_in(whole_crew) == crew_call
+  })
+}
+
+// What follows "call" in a line of the sheet, up to any remark about who's still working.
+fn call_in(line: Str) -> Text? {
+  (_, rest) = line.cut_text(" call ")
+  (try rest).cut('.').0.cut_text(" so far").0
 }

@@ -1,0 +1,30 @@
+#!/bin/sh
+# Wraps a crew of 3,000, far more than a real set has, through the built program.
+set -eu
+
+awk 'BEGIN {
+  print "first call: 07:00\ngrace: 5m"
+  for (person = 0; person < 3000; person++) {
+    if (person % 30 == 0) printf "Unit %d: rest 10h, walk 20m\n", person / 30
+    printf "  Person %d\n", person
+  }
+}' > crew
+
+# Everyone leaves between 18:00 and 23:59, and then one department's time is moved past midnight.
+awk 'BEGIN {
+  for (person = 0; person < 3000; person++)
+    printf "person %d %02d:%02d\n", person, 18 + int(person / 60) % 6, person % 60
+  print "unit 99 00:46 walk\ny\ndone"
+}' > entries
+
+"$PROGRAM" crew < entries > out
+
+expect_line() {
+  tr -s ' ' < out | grep -qxF -- "$1" || { echo "no line says: $1"; exit 1; }
+}
+
+expect_line ' Person 5 out 18:05 counts as 18:00 call 04:00 tomorrow'
+expect_line ' Person 6 out 18:06 counts as 18:15 call 04:15 tomorrow'
+expect_line 'Whole crew: earliest call 10:00 tomorrow. Everyone is out.'
+expect_line ' Person 2999 out 00:46 tomorrow + 20m walk counts as 01:15 tomorrow call 11:15 tomorrow'
+test "$(tail -n 1 out)" = 'Whole crew: earliest call 11:15 tomorrow. Everyone is out.'
