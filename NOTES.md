@@ -14,3 +14,16 @@
 5. Nobody is called back before they've left.
 6. The whole crew's call is the first one that's legal for everyone who is out.
 7. A time that's been entered never changes unless the assistant director says yes.
+
+## Other rules that a user would notice
+- "Today" is the shooting day, even when an entry is made after midnight.
+- A time without am or pm is on the 24-hour clock. Hours from 24 to 47 name the next day outright, as in 25:30, which covers a day that runs past 24 hours.
+- If the grace would put a call before the person has left, which takes a rest shorter than the grace, the call is the next quarter hour.
+- The whole crew's call covers only those who are out, and says how many aren't.
+- Marking a department out asks once about all who already have a time, even the same one. After a no they keep theirs, and the others are still marked out.
+- On a terminal, Enter alone answers no. Ctrl-C drops the line or the whole entry that's being asked about, and never leaves the desk.
+- Without a terminal, a line that isn't y, yes, n or no drops the entry that was asked about, and is read as the next entry.
+- Names ignore case and spacing, but not accents. No two people or departments may share one, and none may have a colon.
+- A whole name wins over a longer one that begins with it. A part of a name that fits several enters nothing, and lists them.
+- A department with nobody in it is left off the sheet, and a crew file with nobody in it is refused.
+- It exits with 2 if the crew file is missing or wrong, and with 1 if the input can't be read. A refused line gets a reply, and doesn't change the exit code.

@@ -15,6 +15,7 @@ const help = """
   list             show the whole crew
   done             show the whole crew, and leave
   The start of a first name or a surname will do, if it fits only one name.
+  On a terminal, Tab completes a name, and the right arrow takes a suggestion.
   """
 
 pub type Desk { pub readonly sheet: Sheet, pub readonly directory: Directory }
