@@ -175,23 +175,17 @@ test "a terminal that can't edit lines still takes entries" with scenarios {
   })
 }
 
-test "the closing sheet has the model's calls, for any crew rules and entries" (day: model.Day)
-    with scenarios {
-  (typed, calls, crew_call) = day.play()
+test "every reply is the model's, for any crew rules and entries" (day: model.Day) with scenarios {
+  session = day.play()
   on_set(() => {
     write_file("day", day.crew_file())
-    run = run_command("day", input: typed)
-    expect run.exit_code == 0
-
-    lines = run.stdout.lines()
-    [_, ann, bob, _, cyd, whole_crew] = lines.last_items(6) else panic("the sheet has six lines")
-    expect [ann, bob, cyd].map(line => call_in(line)) == calls
-    expect call_in(whole_crew) == crew_call
+    expect_printed(run_command("day", input: session.typed), session.printed)
   })
 }
 
-// What follows "call" in a line of the sheet, up to any remark about who's still working.
-fn call_in(line: Str) -> Text? {
-  (_, rest) = line.cut_text(" call ")
-  (try rest).cut('.').0.cut_text(" so far").0
+// The model doesn't line up its columns, so this ignores how many spaces there are between words.
+fn expect_printed(run: CommandResult, expected: [Text]) {
+  printed = run.stdout.lines().map(line => line.words().list().join(" "))
+  expect printed.join("\n") == expected.join("\n")
+  expect run.exit_code == 0 and run.stderr == ""
 }

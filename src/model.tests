@@ -1,73 +1,236 @@
 // A slow model of a wrap, written from the spec's words. It calls none of the program's code.
 
-// Few people and departments, so that entries often overlap. Ann and Bob are in Art.
-table Name | written: Str | covers: [Int] {
-  ann      | "Ann"        | [0]
-  bob      | "Bob"        | [1]
-  cyd      | "Cyd"        | [2]
-  art      | "Art"        | [0, 1]
-  set      | "Set"        | [2]
+// Few people and departments, so that entries often overlap. The first two are in Art.
+const people: List<Text> = ["Ann Lee", "Bob Fox", "Artie Fox"]
+
+// What's typed for a name, the names that it fits, and whom it covers if it fits just one.
+table Name        | written: Str | fits: Str              | covers: [Int] {
+  department      | "art"        | "Art"                  | [0, 1]
+  whole_name      | "Ann Lee"    | "Ann Lee"              | [0]
+  first_name      | "bob"        | "Bob Fox"              | [1]
+  surname         | "LEE"        | "Ann Lee"              | [0]
+  part_of_name    | "arti"       | "Artie Fox"            | [2]
+  with_initial    | "Bob   f"    | "Bob Fox"              | [1]
+  part_department | "se"         | "Set"                  | [2]
+  shared_start    | "ar"         | "Art or Artie Fox"     | []
+  shared_surname  | "fox"        | "Bob Fox or Artie Fox" | []
+  middle_of_name  | "ob"         | ""                     | []
 }
 
-type ClockMinute = Int where 0 <= it < 1440
+type Hour = Int where 0 <= it <= 23
+type Minute = Int where 0 <= it <= 59
 type GraceMinutes = Int where 0 <= it <= 14
 type RestMinutes = Int where 0 <= it <= 3600
 type WalkMinutes = Int where 0 <= it <= 120
 
+type Notation = with_colon | four_digits | half_day | spaced_half_day | next_day
+data Time { hour: Hour, minute: Minute, notation: Notation }
+
+table Walk | written: Str {
+  straight | ""
+  word     | " walk"
+  letter   | " W"
+}
+
+table Answer | written: Str | is_yes: Bool {
+  y          | "y"          | true
+  n          | "n"          | false
+  yes        | "YES"        | true
+  no         | "No"         | false
+}
+
+data Entry { name: Name, time: Time, walk: Walk }
+type Line = mark_out(Entry) | clear(Name) | show(Name) | list | blank
+
+// Entries outnumber the other lines, or there would seldom be a time to ask about. An answer is
+// typed whether or not there's a question.
+data Step { entry: Entry, answer: Answer?, then: Line, then_answer: Answer? }
+
 data Department { rest: RestMinutes, walk: WalkMinutes }
-data Entry { name: Name, clock: ClockMinute, is_walking: Bool, says_yes: Bool }
 
 pub data Day {
-  first_call: ClockMinute,
+  first_call: Time,
   grace: GraceMinutes,
   art: Department,
   set: Department,
-  entries: List<Entry>,
+  steps: List<Step>,
 }
 
 pub fn Day.crew_file(self) -> Text {
   """
-    first call: {face(@first_call)}
+    first call: {face(@first_call.on_clock())}
     grace: {@grace}m
     Art: rest {@art.rest}m, walk {@art.walk}m
-      Ann
-      Bob
+      Ann Lee
+      Bob Fox
     Set: rest {@set.rest}m, walk {@set.walk}m
-      Cyd
+      Artie Fox
     """
 }
 
-// Returns what's typed, each person's call at the end, and the whole crew's.
-pub fn Day.play(self) -> (Text, List<Text?>, Text?) {
-  var typed = "", calls: List<Int?> = [none, none, none]
-  for entry in @entries {
-    typed.add(
-      "{entry.name.written} {face(entry.clock)}{if entry.is_walking { " walk" } else { "" }}\n"
-    )
-    if entry.name.covers.any(person => calls[person] is not none) {
-      typed.add(if entry.says_yes { "y\n" } else { "n\n" })
+// All that's typed in a session, and each line that it should print, with single spaces.
+pub data Session { typed: Text = "", printed: List<Text> = [] }
+
+pub fn Day.play(self) -> Session {
+  var desk = ModelDesk { day: self }
+  desk.list()
+  desk.say("Type a name or a department and its out time, or help.")
+  for step in @steps {
+    desk.take_line(:mark_out(step.entry), step.answer)
+    desk.take_line(step.then, step.then_answer)
+  }
+
+  desk.say("")
+  desk.list()
+  desk.session
+}
+
+data Out { minute: Int, is_walking: Bool }
+type ModelDesk { day: Day, outs: List<Out?> = [none, none, none], session: Session = Session {} }
+
+fn ModelDesk.say(edit self, line: Str) { @session.printed.push(line) }
+
+fn ModelDesk.take_line(edit self, line: Line, answer: Answer?) {
+  @session.typed.add("{line.written()}\n")
+  if answer is some(given) { @session.typed.add("{given.written}\n") }
+
+  var has_asked = false
+  match line {
+    :mark_out(entry) => if @finds(entry.name) { has_asked = @mark_out(entry, answer) }
+    :clear(name) => if @finds(name) { has_asked = @clear(name, answer) }
+    :show(name) => if @finds(name) { @show(name) }
+    :list => @list()
+    :blank => {}
+  }
+
+  // An answer that nobody asked for mustn't settle an earlier question.
+  if not has_asked and answer is some(stray) { @refuse_unknown(stray.written) }
+}
+
+fn ModelDesk.finds(edit self, name: Name) -> Bool {
+  if name.fits == "" {
+    @refuse_unknown(name.written)
+  } else if name.covers.is_empty() {
+    @say("Nothing entered: \"{name.written}\" could be {name.fits}.")
+  }
+
+  not name.covers.is_empty()
+}
+
+fn ModelDesk.refuse_unknown(edit self, written: Str) {
+  @say("Nothing entered: \"{written}\" isn't on the list. Type NAME TIME, or help.")
+}
+
+// Returns whether it asked a question.
+fn ModelDesk.mark_out(edit self, entry: Entry, answer: Answer?) -> Bool {
+  out = Out { minute: @day.minute_of(entry.time), is_walking: entry.walk != :straight }
+  covered = entry.name.covers
+  already_out = covered.count(person => @outs[person] is not none)
+  var overwrites = false
+  if already_out > 0 {
+    var question = @entered_times(entry.name)
+    if already_out < covered.size {
+      question.push("The rest of {entry.name.fits} will be marked out either way.")
     }
 
-    for person in entry.name.covers {
-      if entry.says_yes or calls[person] is none {
-        calls[person] = @call(entry, if person < 2 { @art } else { @set })
-      }
+    question.push(
+      "Overwrite with {dated(out.minute)}{if out.is_walking { " walking" } else { "" }}?"
+    )
+    overwrites = @ask(question, answer) else return true
+  }
+
+  for person in covered {
+    if overwrites or @outs[person] is none { @outs[person] = out }
+  }
+
+  @show(entry.name)
+  already_out > 0
+}
+
+// Returns whether it asked a question.
+fn ModelDesk.clear(edit self, name: Name, answer: Answer?) -> Bool {
+  var question = @entered_times(name)
+  if question.is_empty() {
+    @say("{name.fits} has no time to clear.")
+    return false
+  }
+
+  question.push(if question.size == 1 { "Clear this time?" } else { "Clear these times?" })
+  is_yes = @ask(question, answer) else return true
+  for person in name.covers {
+    if is_yes { @outs[person] = none }
+  }
+
+  @show(name)
+  true
+}
+
+fn ModelDesk.ask(edit self, question: [Text], answer: Answer?) -> Bool? {
+  for line in "{question.join("\n")} [y/n]".lines() { @say(line) }
+  if answer is none { @say("Nothing entered: the question wasn't answered.") }
+  answer?.is_yes
+}
+
+fn ModelDesk.entered_times(self, name: Name) -> List<Text> {
+  name.covers.filter_map(person => {
+    "{people[person]} is already out at {@day.out_text(person, try @outs[person])}."
+  })
+}
+
+fn ModelDesk.show(edit self, name: Name) {
+  for person in name.covers { @show_person(person) }
+  @show_whole_crew()
+}
+
+fn ModelDesk.list(edit self) {
+  @say("Art (rest {length(@day.art.rest)}, walk {length(@day.art.walk)})")
+  @show_person(0)
+  @show_person(1)
+  @say("Set (rest {length(@day.set.rest)}, walk {length(@day.set.walk)})")
+  @show_person(2)
+  @show_whole_crew()
+}
+
+fn ModelDesk.show_person(edit self, person: Int) {
+  out = @outs[person] else return @say("{people[person]} not out")
+  (effective, call) = @day.effective_out_and_call(person, out)
+  times = "out {@day.out_text(person, out)} counts as {dated(effective)} call {spoken(call)}"
+  @say("{people[person]} {times}")
+}
+
+fn ModelDesk.show_whole_crew(edit self) {
+  var call = 0, working = 0
+  for person, out in @outs {
+    match out {
+      some(entered) => call = max(call, @day.effective_out_and_call(person, entered).1)
+      none => working += 1
     }
   }
 
-  crew_call = calls.filter_map(call => call).max()
-  (
-    typed,
-    calls.map(call => call.map(minute => spoken(minute))),
-    crew_call.map(minute => spoken(minute)),
-  )
+  @say(match working {
+    0 => "Whole crew: earliest call {spoken(call)}. Everyone is out."
+    3 => "Whole crew: nobody is out yet."
+    else => "Whole crew: earliest call {spoken(call)} so far, with {working} not out."
+  })
 }
 
-// Steps through the day a minute at a time.
-fn Day.call(self, entry: Entry, department: Department) -> Int {
-  var left: Int = @first_call + 1
-  while left % 1440 != entry.clock { left += 1 }
-  if entry.is_walking { left += department.walk }
+fn Day.department_of(self, person: Int) -> Department {
+  if person < 2 { @art } else { @set }
+}
+
+// Steps through the day from the first call, until the clock shows the time.
+fn Day.minute_of(self, time: Time) -> Int {
+  if time.notation is :next_day { return 1440 + time.on_clock() }
+
+  var minute = @first_call.on_clock() + 1
+  while minute % 1440 != time.on_clock() { minute += 1 }
+  minute
+}
+
+fn Day.effective_out_and_call(self, person: Int, out: Out) -> (Int, Int) {
+  department = @department_of(person)
+  var left = out.minute
+  if out.is_walking { left += department.walk }
 
   var effective = left
   while effective % 15 != 0 { effective += 1 }
@@ -77,7 +240,37 @@ fn Day.call(self, entry: Entry, department: Department) -> Int {
 
   var call = 0
   while call < effective + department.rest or call < left { call += 15 }
-  call
+  (effective, call)
+}
+
+fn Day.out_text(self, person: Int, out: Out) -> Text {
+  walk = if out.is_walking { " + {length(@department_of(person).walk)} walk" } else { "" }
+  "{dated(out.minute)}{walk}"
+}
+
+fn Line.written(self) -> Text {
+  match self {
+    :mark_out(entry) => "{entry.name.written} {entry.time.written()}{entry.walk.written}"
+    :clear(name) => "clear {name.written}"
+    :show(name) => name.written
+    :list => "list"
+    :blank => ""
+  }
+}
+
+fn Time.on_clock(self) -> Int { @hour * 60 + @minute }
+
+fn Time.written(self) -> Text {
+  minutes = @minute.zero_pad(2)
+  half_day_hour = if @hour % 12 == 0 { 12 } else { @hour % 12 }
+  match @notation {
+    :with_colon => "{@hour}:{minutes}"
+    :four_digits => "{@hour.zero_pad(2)}{minutes}"
+    :half_day if @minute == 0 => "{half_day_hour}{if @hour < 12 { "am" } else { "pm" }}"
+    :half_day => "{half_day_hour}:{minutes}{if @hour < 12 { "am" } else { "pm" }}"
+    :spaced_half_day => "{half_day_hour}:{minutes} {if @hour < 12 { "AM" } else { "PM" }}"
+    :next_day => "{@hour + 24}:{minutes}"
+  }
 }
 
 fn face(minute: Int) -> Text {
@@ -87,4 +280,11 @@ fn face(minute: Int) -> Text {
 fn spoken(minute: Int) -> Text {
   days = minute / 1440
   "{face(minute)} {["today", "tomorrow"].get(days) else "in {days} days"}"
+}
+
+fn dated(minute: Int) -> Text { spoken(minute).trim_suffix(" today") }
+
+fn length(minutes: Int) -> Text {
+  hours = if minutes >= 60 { "{minutes / 60}h" } else { "" }
+  if minutes > 0 and minutes % 60 == 0 { hours } else { "{hours}{minutes % 60}m" }
 }
