@@ -22,6 +22,7 @@
 - The whole crew's call covers only those who are out, and says how many aren't.
 - Marking a department out asks once about all who already have a time, even the same one. After a no they keep theirs, and the others are still marked out.
 - On a terminal, Enter alone answers no. Ctrl-C drops the line or the whole entry that's being asked about, and never leaves the desk.
+- A terminal that can't edit lines takes answers as a pipe does, and there Ctrl-C only drops the line.
 - Without a terminal, a line that isn't y, yes, n or no drops the entry that was asked about, and is read as the next entry.
 - Names ignore case and spacing, but not accents. No two people or departments may share one, and none may have a colon.
 - A whole name wins over a longer one that begins with it. A part of a name that fits several enters nothing, and lists them.

@@ -1,28 +1,39 @@
 // Reads the assistant director's lines and answers, with a line editor if there's a terminal.
 import io
 import screen_io { Interrupted, ScreenIo }
-import terminal { NoTerminal }
+import sockets
+import terminal { NoTerminal, PromptIo }
 import unicode
 import extra/prompt
 import extra/term_ui { Completions }
 import ./desk { Desk }
 
-// `unread` has the lines that have arrived and are still to be carried out.
-pub type Keyboard { reader: io.Reader, has_editor: Bool, unread: Deque<Text> }
+// `editor` is none without a terminal that can edit lines. `unread` has the lines that have arrived
+// and are still to be carried out.
+pub type Keyboard { reader: io.Reader, editor: PromptIo?, unread: Deque<Text> }
 
-pub fn Keyboard.new() -> Keyboard {
-  Keyboard { reader: io.stdin(), has_editor: Terminal.is_terminal(:input), unread: Deque() }
+// Ctrl-C is only a key while a prompt is open. Between two prompts, or on a terminal that can't
+// edit lines, it's a signal, which would end the wrap. `terminal.prompt` stops at a signal unless
+// it's ignored inside that call, so one call lasts for all of the work.
+pub fn with_keyboard<E>(work: fn(edit Keyboard) fails E | Interrupted) {
+  if not Terminal.is_terminal(:input) { return run(none, work) }
+
+  terminal.prompt(
+    editor => sockets.ignore_signals([:int], () => run(editor, work))
+  ) catch NoTerminal(_) {
+    sockets.ignore_signals([:int], () => run(none, work))
+  }
+}
+
+fn run<E>(editor: PromptIo?, work: fn(edit Keyboard) fails E | Interrupted) {
+  var keyboard = Keyboard { reader: io.stdin(), editor, unread: Deque() }
+  work(edit keyboard)
 }
 
 // Returns none at the end of the input.
 pub fn Keyboard.read_line(edit self, desk: Desk) -> Text? {
-  while @has_editor and @unread.is_empty() {
-    typed = edit_line(desk) catch NoTerminal(_) {
-      @has_editor = false
-      break
-    }
-
-    match typed {
+  while @editor is some(editor) and @unread.is_empty() {
+    match edit_line(editor, desk) {
       // A paste may have several.
       :text(text) => for line in text.lines() { @unread.push_back(line) }
       :interrupted => {}  // Ctrl-C only drops the line, since leaving would end the wrap.
@@ -36,7 +47,7 @@ pub fn Keyboard.read_line(edit self, desk: Desk) -> Text? {
 // Returns none if the question wasn't answered. A piped list of entries doesn't expect a question,
 // so a line that isn't an answer is kept as the next entry.
 pub fn Keyboard.confirm(edit self, question: Str) -> Bool? {
-  if @has_editor { return ask_on_terminal(question) }
+  if @editor is some(editor) { return ask_on_terminal(editor, question) }
 
   Console.print("{question} [y/n]")
   line = try @read_plain_line()
@@ -52,12 +63,10 @@ pub fn Keyboard.confirm(edit self, question: Str) -> Bool? {
 
 fn Keyboard.read_plain_line(edit self) -> Text? { (try @reader.read_line()).utf8_lossy() }
 
-fn edit_line(desk: Desk) -> prompt.LineResult {
+fn edit_line(editor: PromptIo, desk: Desk) -> prompt.LineResult {
   var input = prompt.Input.new("out> ", suggestions(desk))
   input.show_suggestions = true
-  terminal.prompt(screen => with ScreenIo = screen {
-    input.read(complete: typed => completions(desk, typed))
-  })
+  with ScreenIo = editor { input.read(complete: typed => completions(desk, typed)) }
 }
 
 // The editor suggests the rest of its newest matching history entry, so a history of names
@@ -76,9 +85,8 @@ fn completions(desk: Desk, typed: Str) -> Completions {
 }
 
 // Enter by itself is a no, and Ctrl-C leaves the question unanswered.
-fn ask_on_terminal(question: Str) -> Bool? {
-  terminal.prompt(screen => with ScreenIo = screen {
-    answer: Bool? = prompt.confirm(question, false) catch Interrupted(_) { return none }
-    answer
-  })
+fn ask_on_terminal(editor: PromptIo, question: Str) -> Bool? {
+  with ScreenIo = editor {
+    prompt.confirm(question, false) catch Interrupted(_) { return none }
+  }
 }

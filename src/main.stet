@@ -5,7 +5,7 @@ import io
 import system
 import ./crew
 import ./desk { Desk }
-import ./keyboard { Keyboard }
+import ./keyboard { Keyboard, with_keyboard }
 import ./report
 
 // Takes each crew member's out time at wrap, and replies with their earliest legal call.
@@ -29,13 +29,15 @@ fn main() -> u8 {
 
   // Nothing is saved, so the sheet is printed even if the input breaks.
   var exit_code: u8 = 0
-  take_entries(edit desk) catch e { exit_code = io.report(1, "wrapdesk: {e}") }
+  with_keyboard((edit keyboard) => take_entries(edit desk, edit keyboard)) catch e {
+    exit_code = io.report(1, "wrapdesk: {e}")
+  }
+
   Console.print("\n{report.listing(desk.sheet)}")
   exit_code
 }
 
-fn take_entries(edit desk: Desk) {
-  var keyboard = Keyboard.new()
+fn take_entries(edit desk: Desk, edit keyboard: Keyboard) {
   while keyboard.read_line(desk) is some(line) {
     match desk.respond(line) {
       :silence => {}

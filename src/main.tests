@@ -1,7 +1,7 @@
 // These tests run the real main on a simulated machine.
 import extra/tui
 import server/scenarios {
-  CommandResult, HostProcess, becomes_true, run_command, start_command, write_file,
+  CommandResult, HostProcess, becomes_true, run_command, start_command, wait_for, write_file,
 }
 import ./model
 import ./samples
@@ -172,6 +172,44 @@ test "a terminal that can't edit lines still takes entries" with scenarios {
     app.type_text("ana 19:00\rana 20:00\ry\rdone\r")
     expect app.wait_for_exit(1s) == 0
     expect app.stdout().contains("out 20:00  counts as 20:00  call 07:00 tomorrow")
+  })
+}
+
+test "Ctrl-C between two prompts doesn't leave the desk" with scenarios {
+  on_set(() => {
+    // Keys are only raw while a prompt is open. Otherwise Ctrl-C arrives as a signal.
+    app = start_command(each("crew", "TERM=dumb crew"), has_terminal: true)
+    app.type_text("ana 19:00\r")
+    wait_for(1s, () => app.stdout().contains("with 3 not out"))
+    app.signal(:int)
+    expect app.wait_for_exit(10s) is none
+
+    app.type_text("andy 21:00\rdone\r")
+    expect app.wait_for_exit(1s) == 0
+    expect screen(app).ends_with("earliest call 07:00 tomorrow so far, with 2 not out.")
+  })
+}
+
+test "a terminal that can't edit lines only overwrites after a yes, too" with scenarios {
+  on_set(() => {
+    app = start_command("TERM=dumb crew", has_terminal: true)
+    app.type_text("ana 19:00\rana 20:00\r{each("", "n", "yep")}\rdone\r")
+    expect app.wait_for_exit(1s) == 0
+    expect screen(app).ends_with("earliest call 06:00 tomorrow so far, with 3 not out.")
+  })
+}
+
+test "the sheet is printed if it's told to stop, even in a question" with scenarios {
+  on_set(() => {
+    app = at_terminal()
+    press(app, "ana 19:00\r", "with 3 not out.\nout>")
+    if each(false, true) { press(app, "ana 20:00\r", "[y/N]") }
+    app.signal(:term)
+    expect app.wait_for_exit(1s) == 143
+    expect screen(app).ends_with("""
+        Zoë Li     not out
+      Whole crew: earliest call 06:00 tomorrow so far, with 3 not out.
+      """)
   })
 }
 
