@@ -1,6 +1,7 @@
 // What a typed line asks for.
 import unicode
 import ./clock
+import ./names { Directory }
 import ./turnaround { Wrap }
 
 // Each name is as it was typed, and hasn't been looked up yet.
@@ -13,21 +14,30 @@ pub type Command =
   | clear(name: Text)
   | show(name: Text)
 
-pub fn parse(line: Str) -> Command {
+pub fn parse(line: Str, directory: Directory) -> Command {
   words = unicode.words(line)
-  if parse_entry(words) is some(entry) { return entry }
-
-  if words.size > 1 and words[0].equals_no_case_ascii("clear") {
-    return :clear(words[1..].join(" "))
-  }
-
   typed = words.join(" ")
   match typed.lower_ascii() {
-    "" => :blank
-    "help" | "?" => :help
-    "list" => :list
-    "done" | "quit" => :done
-    else => :show(typed)
+    "" => return :blank
+    "help" | "?" => return :help
+    "list" => return :list
+    "done" | "quit" => return :done
+    else => {}
+  }
+
+  // A whole name comes first, or asking for Driver 1900's call would mark them out at 19:00.
+  cleared = parse_clear(words)
+  if cleared is some(name) and directory.has(name) { return :clear(name) }
+  if directory.has(typed) { return :show(typed) }
+
+  parse_entry(words) else if cleared is some(name) { :clear(name) } else { :show(typed) }
+}
+
+fn parse_clear(words: [Str]) -> Text? {
+  if words.size > 1 and words[0].equals_no_case_ascii("clear") {
+    words[1..].join(" ")
+  } else {
+    none
   }
 }
 

@@ -42,7 +42,7 @@ pub fn Desk.respond(edit self, line: Str) -> Reply {
   // No line by itself can change a time that's been entered.
   claim keeps_entered_times(old @sheet.rows, @sheet.rows)
 
-  match command.parse(line) {
+  match command.parse(line, @directory) {
     :blank => Reply.silence
     :help => :say(help)
     :list => :say(report.listing(@sheet))

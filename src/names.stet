@@ -14,6 +14,8 @@ pub fn Directory.new(people: [Person]) -> Directory {
   Directory { names }
 }
 
+pub fn Directory.has(self, whole_name: Str) -> Bool { @names.has(name_key(whole_name)) }
+
 // The names that begin with what's typed, or that have a later word, such as a surname, that does.
 pub fn Directory.completions(self, typed: Str) -> List<Text> {
   start = name_key(typed)

@@ -13,6 +13,8 @@ pub const crew_file = """
     Zoë Li
   """
 
-pub fn small_crew() -> Crew {
-  crew.parse(crew_file) catch _ { panic("the sample is valid") }
+pub fn small_crew() -> Crew { crew_in(crew_file) }
+
+pub fn crew_in(text: Str) -> Crew {
+  crew.parse(text) catch _ { panic("the sample is valid") }
 }
