@@ -7,34 +7,59 @@ import ./turnaround { Wrap }
 pub data Row { person: Person, wrap: Wrap? = none }
 
 // `name` is a person's or a department's, spelled as in the crew file.
-pub fn Row.answers_to(self, name: Str) -> Bool {
-  @person.name == name or @person.department == name
+pub spec fn covers(name: Str, person: Person) -> Bool {
+  name == person.name or name == person.department
 }
+
+fn Row.answers_to(self, name: Str) -> Bool { @person.name == name or @person.department == name }
 
 pub type Sheet { pub readonly first_call: ClockTime, pub readonly rows: List<Row> }
 
 pub fn Sheet.new(crew: Crew) -> Sheet {
+  // Everyone starts on the sheet, under their own terms, and nobody is out.
+  claim result.first_call == crew.first_call and result.rows.size == crew.people.size
+  claim every index, row in result.rows { row.person == crew.people[index] and row.wrap is none }
+
   Sheet { first_call: crew.first_call, rows: crew.people.map(person => Row { person }) }
 }
 
-pub fn Sheet.rows_of(self, name: Str) -> List<Row> { @rows.filter(row => row.answers_to(name)) }
+pub fn Sheet.rows_of(self, name: Str) -> List<Row> {
+  claim result == @rows.filter(row => covers(name, row.person))
+
+  @rows.filter(row => row.answers_to(name))
+}
+
+pub spec fn is_anyone_out(sheet: Sheet, name: Str) -> Bool {
+  any row in sheet.rows { covers(name, row.person) and row.wrap is not none }
+}
 
 pub fn Sheet.has_time_for(self, name: Str) -> Bool {
+  claim result == is_anyone_out(self, name)
+
   @rows.any(row => row.answers_to(name) and row.wrap is not none)
+}
+
+// Those whom the name covers have the typed time, on its day, and nothing else has changed.
+pub spec fn is_marked_out(
+  before: Sheet,
+  after: Sheet,
+  name: Str,
+  typed: Wrap,
+  overwrite: Bool,
+) -> Bool {
+  wrap = Wrap { ..typed, out: clock.place_in_day(typed.out, before.first_call) }
+  after.first_call == before.first_call
+    and after.rows.size == before.rows.size
+    and every index, row in before.rows {
+      is_changed = covers(name, row.person) and (overwrite or row.wrap is none)
+      after.rows[index] == if is_changed { Row { ..row, wrap } } else { row }
+    }
 }
 
 // Marks a person or a department out. Those who are already out keep their time, unless
 // `overwrite` is set.
 pub fn Sheet.mark_out(edit self, name: Str, typed: Wrap, overwrite: Bool) {
-  claim @rows.size == old @rows.size
-  claim every index, before in old @rows {
-    @rows[index]
-      == if before.answers_to(name) and (overwrite or before.wrap is none) {
-        Row { ..before, wrap: Wrap { ..typed, out: clock.place_in_day(typed.out, @first_call) } }
-      } else {
-        before
-      }
-  }
+  claim is_marked_out(old self, self, name, typed, overwrite)
 
   wrap = Wrap { ..typed, out: clock.place_in_day(typed.out, @first_call) }
   for edit row in @rows {
@@ -42,12 +67,18 @@ pub fn Sheet.mark_out(edit self, name: Str, typed: Wrap, overwrite: Bool) {
   }
 }
 
+// Those whom the name covers have no time, and nothing else has changed.
+pub spec fn is_cleared(before: Sheet, after: Sheet, name: Str) -> Bool {
+  after.first_call == before.first_call
+    and after.rows.size == before.rows.size
+    and every index, row in before.rows {
+      after.rows[index] == if covers(name, row.person) { Row { ..row, wrap: none } } else { row }
+    }
+}
+
 // Takes back the times of a person or a department.
 pub fn Sheet.clear(edit self, name: Str) {
-  claim @rows.size == old @rows.size
-  claim every index, before in old @rows {
-    @rows[index] == if before.answers_to(name) { Row { ..before, wrap: none } } else { before }
-  }
+  claim is_cleared(old self, self, name)
 
   for edit row in @rows {
     if row.answers_to(name) { row.wrap = none }
