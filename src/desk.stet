@@ -4,7 +4,7 @@ import ./command
 import ./crew { Crew }
 import ./names { Directory }
 import ./report
-import ./sheet { Row, Sheet }
+import ./sheet { Row, Sheet, is_anyone_out, is_cleared, is_marked_out }
 import ./turnaround { Wrap }
 
 const help = """
@@ -30,6 +30,8 @@ pub type Reply = silence | say(Text) | ask(Question) | leave
 type Refusal { message: Text }
 
 pub fn Desk.new(crew: Crew) -> Desk {
+  claim result.sheet == Sheet.new(crew)
+
   Desk { sheet: Sheet.new(crew), directory: Directory.new(crew.people) }
 }
 
@@ -38,9 +40,39 @@ spec fn keeps_entered_times(before: [Row], after: [Row]) -> Bool {
     and every index, row in before { row.wrap is none or after[index] == row }
 }
 
+spec fn asks(reply: Reply, name: Str, change: Change, text: Str) -> Bool {
+  reply is :ask(question)
+    and question.name == name
+    and question.change == change
+    and question.text == text
+}
+
 pub fn Desk.respond(edit self, line: Str) -> Reply {
   // No line by itself can change a time that's been entered.
   claim keeps_entered_times(old @sheet.rows, @sheet.rows)
+
+  // An entry for one name is carried out at once, or else asked about as it was typed. No other
+  // line changes anything. The calls in a reply come from the sheet as the line leaves it.
+  claim match command.parse(line, old @directory) {
+    :mark_out(typed, wrap) if (old @directory).matches(typed) is [name] => if is_anyone_out(
+      old @sheet,
+      name,
+    ) {
+      @sheet == old @sheet
+        and asks(result, name, :overwrite(wrap), report.overwrite_question(@sheet, name, wrap))
+    } else {
+      is_marked_out(old @sheet, @sheet, name, wrap, overwrite: false)
+        and result == :say(report.calls(@sheet, name))
+    }
+    :clear(typed)
+      if (old @directory).matches(typed) is [name] and is_anyone_out(old @sheet, name) =>
+        @sheet == old @sheet and asks(result, name, :clear, report.clear_question(@sheet, name))
+    :show(typed) if (old @directory).matches(typed) is [name] =>
+      @sheet == old @sheet and result == :say(report.calls(@sheet, name))
+    else => @sheet == old @sheet and result is not :ask(_)
+  }
+
+  claim identical(@directory, old @directory)
 
   match command.parse(line, @directory) {
     :blank => Reply.silence
@@ -58,6 +90,19 @@ pub fn Desk.respond(edit self, line: Str) -> Reply {
 // After a no, those in the department who weren't out yet are still marked out.
 pub fn Desk.settle(edit self, question: Question, is_yes: Bool) -> Text {
   claim is_yes or keeps_entered_times(old @sheet.rows, @sheet.rows)
+
+  // A yes makes the change that was asked about, and no other.
+  claim match question.change {
+    :overwrite(wrap) => is_marked_out(old @sheet, @sheet, question.name, wrap, overwrite: is_yes)
+    :clear => if is_yes {
+      is_cleared(old @sheet, @sheet, question.name)
+    } else {
+      @sheet == old @sheet
+    }
+  }
+
+  claim result == report.calls(@sheet, question.name)
+  claim identical(@directory, old @directory)
 
   match question.change {
     :overwrite(wrap) => @sheet.mark_out(question.name, wrap, overwrite: is_yes)
