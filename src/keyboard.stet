@@ -44,9 +44,21 @@ pub fn Keyboard.read_line(edit self, desk: Desk) -> Text? {
   @unread.pop_front() else @read_plain_line()
 }
 
+spec fn is_yes(line: Str) -> Bool {
+  word = line.trim().lower_ascii()
+  word == "y" or word == "yes"
+}
+
 // Returns none if the question wasn't answered. A piped list of entries doesn't expect a question,
 // so a line that isn't an answer is kept as the next entry.
 pub fn Keyboard.confirm(edit self, question: Str) -> Bool? {
+  // It's only a yes if one was typed. On a terminal, Enter alone is a no.
+  claim before prompt.confirm(asked, default) { asked == question and default == false }
+  claim if succeeds and result == true {
+    last prompt.confirm returned true
+      or (last Keyboard.read_plain_line returned some(line) and is_yes(line))
+  }
+
   if @editor is some(editor) { return ask_on_terminal(editor, question) }
 
   Console.print("{question} [y/n]")

@@ -7,6 +7,7 @@ import ./crew
 import ./desk { Desk }
 import ./keyboard { Keyboard, with_keyboard }
 import ./report
+import ./sheet
 
 // Takes each crew member's out time at wrap, and replies with their earliest legal call.
 data Options {
@@ -14,6 +15,26 @@ data Options {
 }
 
 Options is cli.Cli { crew as "CREW_FILE" }
+
+// The desk gets each line as it was read.
+claim before Desk.respond(_, line) {
+  last Keyboard.read_line returned some(typed) and typed == line
+}
+
+// A question is only settled by the answer that was given to it, and only once.
+claim before Desk.settle(_, question, is_yes) inside carry_out {
+  last Desk.respond returned :ask(asked)
+    and asked == question
+    and last Keyboard.confirm(_, text) returned some(answer)
+    and text == question.text
+    and answer == is_yes
+    and not Desk.settle called
+}
+
+// Nothing else changes the sheet, or starts it again.
+claim never uses sheet.Sheet.mark_out except [Desk.respond, Desk.settle]
+claim never uses sheet.Sheet.clear except [Desk.settle]
+claim before Desk.new(_) { not Desk.new called }
 
 fn main() -> u8 {
   options = cli.read<Options>("wrapdesk") catch e { return cli.report(e) }
@@ -38,15 +59,32 @@ fn main() -> u8 {
 }
 
 fn take_entries(edit desk: Desk, edit keyboard: Keyboard) {
+  // No line is skipped.
+  claim after Keyboard.read_line(_, _) returned some(line) { Desk.respond(line: line) called }
+
   while keyboard.read_line(desk) is some(line) {
-    match desk.respond(line) {
-      :silence => {}
-      :say(text) => Console.print(text)
-      :ask(question) => match keyboard.confirm(question.text) {
-        some(is_yes) => Console.print(desk.settle(question, is_yes))
-        none => Console.print("Nothing entered: the question wasn't answered.")
-      }
-      :leave => return
-    }
+    if carry_out(line, edit desk, edit keyboard) is :leave { return }
   }
+}
+
+type Next = stay | leave
+
+fn carry_out(line: Str, edit desk: Desk, edit keyboard: Keyboard) -> Next {
+  // Every question is put, every answer is acted on, and every reply is printed.
+  claim after Desk.respond(_, _) returned :ask(_) { Keyboard.confirm called }
+  claim after Keyboard.confirm(_, _) returned some(_) { Desk.settle called }
+  claim after Desk.respond(_, _) returned :say(text) { Console.print(text) called }
+  claim after Desk.settle(_, _, _) returned text { Console.print(text) called }
+
+  match desk.respond(line) {
+    :silence => {}
+    :say(text) => Console.print(text)
+    :ask(question) => match keyboard.confirm(question.text) {
+      some(is_yes) => Console.print(desk.settle(question, is_yes))
+      none => Console.print("Nothing entered: the question wasn't answered.")
+    }
+    :leave => return :leave
+  }
+
+  :stay
 }
