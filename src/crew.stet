@@ -32,7 +32,24 @@ pub data BadCrewFile { line_number: Int, problem: Problem }
 // Two spellings are the same name if they differ only in case or spacing.
 pub fn name_key(name: Str) -> Text { unicode.name_key(unicode.words(name).join(" ")) }
 
+// A name means one person or one department, and a department has one set of terms.
+pub spec fn is_unambiguous(people: [Person]) -> Bool {
+  every i, one in people {
+    every j, other in people {
+      (i == j or name_key(one.name) != name_key(other.name))
+        and name_key(one.name) != name_key(other.department)
+        and if name_key(one.department) == name_key(other.department) {
+          one.department == other.department and one.terms == other.terms
+        }
+    }
+  }
+}
+
 pub fn parse(text: Str) -> Crew {
+  claim if succeeds {
+    not result.people.is_empty() and is_unambiguous(result.people)
+  }
+
   lines = text.trim_prefix("\u{feff}").lines()
   var draft = Draft {}
   for index, line in lines {
@@ -56,6 +73,18 @@ type Draft {
   people: List<Person> = [],
   name_keys: Set<Text> = Set(),
 }
+  claim is_unambiguous(@people)
+  claim every person in @people {
+    @name_keys.has(name_key(person.name)) and @name_keys.has(name_key(person.department))
+  }
+  claim if @department is some(latest) {
+    @name_keys.has(name_key(latest.name)) and every person in @people {
+      name_key(person.name) != name_key(latest.name)
+        and if name_key(person.department) == name_key(latest.name) {
+          person.department == latest.name and person.terms == latest.terms
+        }
+    }
+  }
 
 fn Draft.add_line(edit self, line: Str) {
   content = unicode.trim(line)

@@ -1,7 +1,7 @@
 // Turns each typed line into a change to the sheet and a reply. It does no input or output.
 import printf
 import ./command
-import ./crew { Crew }
+import ./crew { Crew, is_unambiguous }
 import ./names { Directory }
 import ./report
 import ./sheet { Row, Sheet, is_anyone_out, is_cleared, is_marked_out }
@@ -30,7 +30,9 @@ pub type Reply = silence | say(Text) | ask(Question) | leave
 type Refusal { message: Text }
 
 pub fn Desk.new(crew: Crew) -> Desk {
+  proved require is_unambiguous(crew.people)
   claim result.sheet == Sheet.new(crew)
+  claim identical(result.directory, Directory.new(crew.people))
 
   Desk { sheet: Sheet.new(crew), directory: Directory.new(crew.people) }
 }

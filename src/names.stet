@@ -1,10 +1,22 @@
 // Finds the person or the department that's meant by what has been typed.
-import ./crew { Person, name_key }
+import ./crew { Person, is_unambiguous, name_key }
 
 // Every department and person in the crew file's order, with each name under its key.
 pub type Directory { names: Map<Text, Text> }
 
+// Whether what's typed is this whole name, in any case and spacing.
+pub spec fn Directory.means(self, typed: Str, name: Str) -> Bool {
+  @names.get(name_key(typed)) == name
+}
+
 pub fn Directory.new(people: [Person]) -> Directory {
+  proved require is_unambiguous(people)
+
+  // Everyone can be reached by their whole name, and so can every department.
+  claim every person in people {
+    result.means(person.name, person.name) and result.means(person.department, person.department)
+  }
+
   var names = Map<Text, Text>()
   for person in people {
     names[name_key(person.department)] = person.department
@@ -27,5 +39,9 @@ pub fn Directory.completions(self, typed: Str) -> List<Text> {
 
 // Who could be meant. A whole name wins, or a Sam could never be told from a Samantha.
 pub fn Directory.matches(self, typed: Str) -> List<Text> {
+  claim every name: Text {
+    if @means(typed, name) { result == [name] }
+  }
+
   if @names.get(name_key(typed)) is some(name) { [name] } else { @completions(typed) }
 }
