@@ -1,4 +1,6 @@
 // Turns each typed line into a change to the sheet and a reply. It does no input or output.
+must not panic  // Nothing is saved, so a panic would lose every time that's been entered.
+
 import printf
 import ./command
 import ./crew { Crew, is_unambiguous }

@@ -1,4 +1,5 @@
 must be proved
+must only panic explicitly
 
 import cli
 import io
