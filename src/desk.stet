@@ -76,6 +76,7 @@ pub fn Desk.respond(edit self, line: Str) -> Reply {
     else => @sheet == old @sheet and result is not :ask(_)
   }
 
+  claim (result is :leave) == (command.parse(line, old @directory) is :done)
   claim identical(@directory, old @directory)
 
   match command.parse(line, @directory) {

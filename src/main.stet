@@ -60,8 +60,11 @@ fn main() -> u8 {
 }
 
 fn take_entries(edit desk: Desk, edit keyboard: Keyboard) {
-  // No line is skipped.
+  // No line is skipped, and it only stops at the end of the input or when it's told to.
   claim after Keyboard.read_line(_, _) returned some(line) { Desk.respond(line: line) called }
+  claim if succeeds {
+    last Keyboard.read_line returned none or last Desk.respond returned :leave
+  }
 
   while keyboard.read_line(desk) is some(line) {
     if carry_out(line, edit desk, edit keyboard) is :leave { return }
@@ -71,6 +74,8 @@ fn take_entries(edit desk: Desk, edit keyboard: Keyboard) {
 type Next = stay | leave
 
 fn carry_out(line: Str, edit desk: Desk, edit keyboard: Keyboard) -> Next {
+  claim Desk.respond(line: line) called
+
   // Every question is put, every answer is acted on, and every reply is printed.
   claim after Desk.respond(_, _) returned :ask(_) { Keyboard.confirm called }
   claim after Keyboard.confirm(_, _) returned some(_) { Desk.settle called }
