@@ -39,6 +39,21 @@ test "what isn't a time is refused" {
   expect parse_time(text) is none
 }
 
+test "no other hour or minute is a time" {
+  for hour in 0..100 {
+    for minute in 0..100 {
+      digits = minute.zero_pad(2)
+      is_time = hour <= 47 and minute <= 59
+      expect (parse_time("{hour}:{digits}") is not none) == is_time
+      expect (parse_time("{hour.zero_pad(2)}{digits}") is not none) == is_time
+      for half in ["am", "pm"] {
+        is_half_day_time = 1 <= hour <= 12 and minute <= 59
+        expect (parse_time("{hour}:{digits}{half}") is not none) == is_half_day_time
+      }
+    }
+  }
+}
+
 test "no text makes a reader panic" (text: Text) {
   _ = parse_time(text)
   _ = parse_length(text)

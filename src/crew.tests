@@ -32,6 +32,7 @@ fn expect_refused(text: Str, line_number: Int, problem: Problem) {
 
 test "a mistake in the settings is reported with its line" {
   expect_refused("first call: 24:00", 1, :bad_first_call)
+  expect_refused("first call: dawn", 1, :bad_first_call)
   expect_refused("grace: 15m", 1, :bad_grace)
   expect_refused("grace: 5", 1, :bad_grace)
   expect_refused("{settings}grace: 6m", 3, :repeated_setting)

@@ -69,3 +69,8 @@ test "a time that was entered by mistake can be cleared, after a yes" {
   expect desk.outs() == [1140, none, if is_yes { none } else { 1380 }, none]
   expect reply.contains("earliest call {if is_yes { "06:00" } else { "09:00" }} tomorrow")
 }
+
+test "help lists the commands" {
+  var desk = new_desk()
+  expect desk.respond("help") == :say(help)
+}

@@ -81,6 +81,14 @@ test "an unanswered question changes nothing, and doesn't swallow the next entry
   })
 }
 
+test "a line that only looks like a yes isn't one" with scenarios {
+  line = each("ye", "yes please", "y 21:00", "1", "ok")
+  on_set(() => {
+    output = run_command("crew", input: "ana 19:00\nana 20:00\n{line}\n").stdout
+    expect output.ends_with("earliest call 06:00 tomorrow so far, with 3 not out.\n")
+  })
+}
+
 test "it doesn't start without a good crew file" with scenarios {
   on_set(() => {
     expect run_command("").exit_code == 2
@@ -151,6 +159,34 @@ test "on a terminal, only a yes overwrites" with scenarios {
       ("y\r", "07:00 tomorrow so far, with 3 not out."),
     ] {
       press(app, "ana 20:00\r", "Ana Ruiz is already out at 19:00.\nOverwrite with 20:00? [y/N]")
+      press(app, keys, "{reply}\nout>")
+    }
+  })
+}
+
+test "on a terminal, a no marks the rest of a department out, and Ctrl-C doesn't" with scenarios {
+  (keys, not_out) = each(("\r", 2), ("n\r", 2), (ctrl_c, 3), (ctrl_d, 3))
+  on_set(() => {
+    app = at_terminal()
+    press(app, "ana 19:00\rcamera 18:00\r", "Overwrite with 18:00? [y/N]")
+    press(
+      app,
+      "{keys}list\r",
+      "Li     not out\nWhole crew: earliest call 06:00 tomorrow so far, with {not_out} not out.\nout>",
+    )
+  })
+}
+
+test "on a terminal, only a yes clears" with scenarios {
+  on_set(() => {
+    app = at_terminal()
+    press(app, "grip 19:00\r", "05:00 tomorrow so far, with 2 not out.\nout>")
+    for (keys, reply) in [
+      ("\r", "05:00 tomorrow so far, with 2 not out."),
+      (ctrl_c, "Nothing entered: the question wasn't answered."),
+      ("y\r", "Whole crew: nobody is out yet."),
+    ] {
+      press(app, "clear grip\r", "Zoë Li is already out at 19:00.\nClear these times? [y/N]")
       press(app, keys, "{reply}\nout>")
     }
   })

@@ -6,6 +6,7 @@ test "a name is found by the start of any word, in any case" {
   expect directory().matches(each("Ana Ruiz", "ana", "ANA  r", "ru")) == ["Ana Ruiz"]
   expect directory().matches("ZOE\u{308}") == ["Zoë Li"]
   expect directory().matches("gr") == ["Grip"]
+  expect directory().matches("zoe li").is_empty()
   expect directory().matches("uiz").is_empty()
 }
 
