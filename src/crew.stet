@@ -74,6 +74,8 @@ type Draft {
   name_keys: Set<Text> = Set(),
 }
   claim is_unambiguous(@people)
+
+  // Every name so far is reserved, so a new one can't clash with it.
   claim every person in @people {
     @name_keys.has(name_key(person.name)) and @name_keys.has(name_key(person.department))
   }

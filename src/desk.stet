@@ -58,15 +58,14 @@ pub fn Desk.respond(edit self, line: Str) -> Reply {
   // An entry for one name is carried out at once, or else asked about as it was typed. No other
   // line changes anything. The calls in a reply come from the sheet as the line leaves it.
   claim match command.parse(line, old @directory) {
-    :mark_out(typed, wrap) if (old @directory).matches(typed) is [name] => if is_anyone_out(
-      old @sheet,
-      name,
-    ) {
-      @sheet == old @sheet
-        and asks(result, name, :overwrite(wrap), report.overwrite_question(@sheet, name, wrap))
-    } else {
-      is_marked_out(old @sheet, @sheet, name, wrap, overwrite: false)
-        and result == :say(report.calls(@sheet, name))
+    :mark_out(typed, wrap) if (old @directory).matches(typed) is [name] => {
+      if is_anyone_out(old @sheet, name) {
+        @sheet == old @sheet
+          and asks(result, name, :overwrite(wrap), report.overwrite_question(@sheet, name, wrap))
+      } else {
+        is_marked_out(old @sheet, @sheet, name, wrap, overwrite: false)
+          and result == :say(report.calls(@sheet, name))
+      }
     }
     :clear(typed)
       if (old @directory).matches(typed) is [name] and is_anyone_out(old @sheet, name) =>
