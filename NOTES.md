@@ -14,6 +14,7 @@
 5. Nobody is called back before they've left.
 6. The whole crew's call is the first one that's legal for everyone who is out.
 7. A time that's been entered never changes unless the assistant director says yes.
+8. Marking out or clearing a name changes only that person's or department's times, and no entry is dropped without a word.
 
 ## Other rules that a user would notice
 - "Today" is the shooting day, even when an entry is made after midnight.
