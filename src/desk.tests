@@ -28,6 +28,13 @@ test "a name that's unknown or unclear enters nothing" {
   expect desk.outs() == [none, none, none, none]
 }
 
+test "a department with nobody in it isn't taken for the start of someone's name" {
+  var desk = Desk.new(samples.crew_in("{samples.crew_file}\n  Arthur\nArt: rest 10h, walk 0m"))
+  reply = desk.respond("art 19:00")
+  expect desk.outs() == [none, none, none, none, none]
+  expect reply == :say("Art has nobody in it.\nWhole crew: nobody is out yet.")
+}
+
 test "it asks before overwriting a person's time" {
   var desk = new_desk()
   _ = desk.respond("ana 19:07 walk")
