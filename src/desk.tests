@@ -35,6 +35,71 @@ test "a department with nobody in it isn't taken for the start of someone's name
   expect reply == :say("Art has nobody in it.\nWhole crew: nobody is out yet.")
 }
 
+// Names that begin alike, so that one is easily taken for another.
+table Department | written: Str {
+  art            | "Art"
+  art_unit       | "Art Unit"
+  stunts         | "Stunts"
+}
+
+table Member | written: Str {
+  arthur     | "Arthur Stu"
+  stu        | "Stu"
+  stuart     | "Stuart Unitas"
+}
+
+// Each member's department, or none if they aren't working today. Any department may be empty.
+data Roster { departments: [Department?; 3] }
+
+fn Roster.members_of(self, department: Department) -> List<Text> {
+  Member.all.filter(member => @departments[Int(member)] == department).map(member => member.written)
+}
+
+fn Roster.crew_file(self) -> Text {
+  var text = "first call: 07:00\ngrace: 5m\nOffice: rest 10h, walk 0m\n  Pip\n"
+  for department in Department.all {
+    text.add("{department.written}: rest 10h, walk 0m\n")
+    for member in @members_of(department) { text.add("  {member}\n") }
+  }
+
+  text
+}
+
+// Each name in the file, with the people whom it covers.
+fn Roster.names(self) -> Map<Text, List<Text>> {
+  var names = Map<Text, List<Text>>()
+  for department in Department.all {
+    names[department.written] = @members_of(department)
+    for member in @members_of(department) { names[member] = [member] }
+  }
+
+  names
+}
+
+// A whole name means itself, and a part means the one name in the file that it fits.
+fn Roster.meant_by(self, typed: Str) -> List<Text> {
+  names = @names()
+  if names.get(typed) is some(covered) { return covered }
+  fits = names.filter_map((name, covered) => {
+    if " {name}".contains(" {typed}") { covered } else { none }
+  })
+
+  if fits is [covered] { covered } else { [] }
+}
+
+test "a name in the crew file, or the start of one, marks out only who is meant" (roster: Roster) {
+  crew = samples.crew_in(roster.crew_file())
+  for name, _ in roster.names() {
+    for size in 1..=name.size {
+      typed = name[..size].trim()
+      var desk = Desk.new(crew)
+      _ = desk.respond("{typed} 19:00")
+      out = desk.sheet.rows.filter(row => row.wrap is not none).map(row => row.person.name)
+      expect (typed, out) == (typed, roster.meant_by(typed))
+    }
+  }
+}
+
 test "it asks before overwriting a person's time" {
   var desk = new_desk()
   _ = desk.respond("ana 19:07 walk")
