@@ -2,7 +2,7 @@ import ./samples
 
 fn read(line: Str) -> Command {
   odd_names = "\n  Driver 1900\n  Unit 2 PM\n  Clear Day\n  Done"
-  parse(line, Directory.new(samples.crew_in(samples.crew_file + odd_names).people))
+  parse(line, Directory.new(samples.crew_in(samples.crew_file + odd_names)))
 }
 
 test "an entry is a name and a time" {

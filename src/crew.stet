@@ -11,8 +11,9 @@ import ./turnaround { Grace, Minutes, Terms }
 
 pub data Person { name: Text, department: Text, terms: Terms }
 
-// `people` is in the file's order, so each department's are together.
-pub data Crew { first_call: ClockTime, people: List<Person> }
+// Both lists are in the file's order, so each department's people are together. A department may
+// have nobody in it.
+pub data Crew { first_call: ClockTime, departments: List<Text>, people: List<Person> }
 
 pub table Problem  | message: Str {
   unknown_line     | "expected a setting, a department or an indented name"
@@ -32,22 +33,25 @@ pub data BadCrewFile { line_number: Int, problem: Problem }
 // Two spellings are the same name if they differ only in case or spacing.
 pub fn name_key(name: Str) -> Text { unicode.name_key(unicode.words(name).join(" ")) }
 
-// A name means one person or one department, and a department has one set of terms.
-pub spec fn is_unambiguous(people: [Person]) -> Bool {
-  every i, one in people {
-    every j, other in people {
-      (i == j or name_key(one.name) != name_key(other.name))
-        and name_key(one.name) != name_key(other.department)
-        and if name_key(one.department) == name_key(other.department) {
-          one.department == other.department and one.terms == other.terms
+// A name means one person or one department, and each person is in one of those departments, on
+// the same terms as the rest of it.
+pub spec fn is_unambiguous(departments: [Text], people: [Person]) -> Bool {
+  every i, one in departments {
+    every j, other in departments { i == j or name_key(one) != name_key(other) }
+  }
+    and every i, one in people {
+      departments.has(one.department)
+        and every department in departments { name_key(one.name) != name_key(department) }
+        and every j, other in people {
+          (i == j or name_key(one.name) != name_key(other.name))
+            and if one.department == other.department { one.terms == other.terms }
         }
     }
-  }
 }
 
 pub fn parse(text: Str) -> Crew {
   claim if succeeds {
-    not result.people.is_empty() and is_unambiguous(result.people)
+    not result.people.is_empty() and is_unambiguous(result.departments, result.people)
   }
 
   lines = text.trim_prefix("\u{feff}").lines()
@@ -57,7 +61,7 @@ pub fn parse(text: Str) -> Crew {
   }
 
   if draft.first_call is some(first_call) and not draft.people.is_empty() {
-    return Crew { first_call, people: draft.people }
+    return Crew { first_call, departments: draft.departments, people: draft.people }
   }
 
   fail BadCrewFile { line_number: max(lines.size, 1), problem: :nobody }
@@ -70,21 +74,19 @@ type Draft {
   first_call: ClockTime? = none,
   grace: Grace? = none,
   department: Department? = none,
+  departments: List<Text> = [],
   people: List<Person> = [],
   name_keys: Set<Text> = Set(),
 }
-  claim is_unambiguous(@people)
+  claim is_unambiguous(@departments, @people)
 
   // Every name so far is reserved, so a new one can't clash with it.
-  claim every person in @people {
-    @name_keys.has(name_key(person.name)) and @name_keys.has(name_key(person.department))
-  }
+  claim every department in @departments { @name_keys.has(name_key(department)) }
+  claim every person in @people { @name_keys.has(name_key(person.name)) }
+
   claim if @department is some(latest) {
-    @name_keys.has(name_key(latest.name)) and every person in @people {
-      name_key(person.name) != name_key(latest.name)
-        and if name_key(person.department) == name_key(latest.name) {
-          person.department == latest.name and person.terms == latest.terms
-        }
+    @departments.has(latest.name) and every person in @people {
+      if person.department == latest.name { person.terms == latest.terms }
     }
   }
 
@@ -119,6 +121,7 @@ fn Draft.start_department(edit self, label: Str, value: Str) {
   rest = labeled_length("rest", rest_part) else fail Problem.bad_department
   allowance = labeled_length("walk", walk_part) else fail Problem.bad_department
   name = @reserve_name(label)
+  @departments.push(name)
   @department = Department { name, terms: Terms { rest, allowance, grace } }
 }
 

@@ -7,6 +7,7 @@ test "each person gets their department's terms" {
       + "Stunts: rest 12h, walk 0m\nGrip: Rest 10h30m,walk 45m\n\tGrip #2"
   )
   expect crew.first_call == 6 * 60 + 30
+  expect crew.departments == ["Camera", "Stunts", "Grip"]
   expect crew.people == [
     Person {
       name: "Ana Ruiz",

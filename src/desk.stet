@@ -32,11 +32,11 @@ pub type Reply = silence | say(Text) | ask(Question) | leave
 type Refusal { message: Text }
 
 pub fn Desk.new(crew: Crew) -> Desk {
-  proved require is_unambiguous(crew.people)
+  proved require is_unambiguous(crew.departments, crew.people)
   claim result.sheet == Sheet.new(crew)
-  claim identical(result.directory, Directory.new(crew.people))
+  claim identical(result.directory, Directory.new(crew))
 
-  Desk { sheet: Sheet.new(crew), directory: Directory.new(crew.people) }
+  Desk { sheet: Sheet.new(crew), directory: Directory.new(crew) }
 }
 
 spec fn keeps_entered_times(before: [Row], after: [Row]) -> Bool {

@@ -1,7 +1,8 @@
 // Finds the person or the department that's meant by what has been typed.
-import ./crew { Person, is_unambiguous, name_key }
+import ./crew { Crew, is_unambiguous, name_key }
 
-// Every department and person in the crew file's order, with each name under its key.
+// Every department and then every person, with each name under its key. A department with nobody in
+// it is here too, or an empty Art would be taken for the start of Arthur.
 pub type Directory { names: Map<Text, Text> }
 
 // Whether what's typed is this whole name, in any case and spacing.
@@ -9,20 +10,16 @@ pub spec fn Directory.means(self, typed: Str, name: Str) -> Bool {
   @names.get(name_key(typed)) == name
 }
 
-pub fn Directory.new(people: [Person]) -> Directory {
-  proved require is_unambiguous(people)
+pub fn Directory.new(crew: Crew) -> Directory {
+  proved require is_unambiguous(crew.departments, crew.people)
 
   // Everyone can be reached by their whole name, and so can every department.
-  claim every person in people {
-    result.means(person.name, person.name) and result.means(person.department, person.department)
-  }
+  claim every person in crew.people { result.means(person.name, person.name) }
+  claim every department in crew.departments { result.means(department, department) }
 
   var names = Map<Text, Text>()
-  for person in people {
-    names[name_key(person.department)] = person.department
-    names[name_key(person.name)] = person.name
-  }
-
+  for department in crew.departments { names[name_key(department)] = department }
+  for person in crew.people { names[name_key(person.name)] = person.name }
   Directory { names }
 }
 

@@ -1,6 +1,6 @@
 import ./samples
 
-fn directory() -> Directory { Directory.new(samples.small_crew().people) }
+fn directory() -> Directory { Directory.new(samples.small_crew()) }
 
 test "a name is found by the start of any word, in any case" {
   expect directory().matches(each("Ana Ruiz", "ana", "ANA  r", "ru")) == ["Ana Ruiz"]
@@ -16,7 +16,7 @@ test "part of a name gives everyone whom it could mean" {
 }
 
 test "a whole name wins over a longer one, which can still be completed" {
-  people = crew.parse("{samples.crew_file}\n  Ana Ruiz Jr").people
-  expect Directory.new(people).matches("ana ruiz") == ["Ana Ruiz"]
-  expect Directory.new(people).completions("ana ruiz") == ["Ana Ruiz", "Ana Ruiz Jr"]
+  with_junior = Directory.new(crew.parse("{samples.crew_file}\n  Ana Ruiz Jr"))
+  expect with_junior.matches("ana ruiz") == ["Ana Ruiz"]
+  expect with_junior.completions("ana ruiz") == ["Ana Ruiz", "Ana Ruiz Jr"]
 }

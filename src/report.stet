@@ -18,7 +18,11 @@ pub fn listing(sheet: Sheet) -> Text {
 }
 
 // A line for each person, and then the whole crew's call.
-pub fn calls(sheet: Sheet, name: Str) -> Text { people(sheet.rows_of(name)) + whole_crew(sheet) }
+pub fn calls(sheet: Sheet, name: Str) -> Text {
+  rows = sheet.rows_of(name)
+  lines = if rows.is_empty() { "{name} has nobody in it.\n" } else { people(rows) }
+  lines + whole_crew(sheet)
+}
 
 // Names each time that the entry would overwrite.
 pub fn overwrite_question(sheet: Sheet, name: Str, typed: Wrap) -> Text {
