@@ -26,6 +26,10 @@ test "a whole name isn't taken for an entry or a command" {
   expect read("clear {name}") == :clear(name)
 }
 
+test "a walking wrap with its time left out doesn't take one from the name" {
+  expect read("Driver 1900 walk") == :show("Driver 1900 walk")
+}
+
 test "a line that isn't quite an entry marks nobody out" {
   line = each("Ana", "Ana 19:77", "Ana 19:07 wlak", "Ana walk", "19:07", "19:07 walk", "Unit 2")
   expect read(line) == :show(line)
