@@ -1,4 +1,5 @@
 import ./samples
+import ./turnaround { OutTime }
 
 fn new_desk() -> Desk { Desk.new(samples.small_crew()) }
 fn Desk.outs(self) -> List<Int?> { @sheet.rows.map(row => row.wrap?.out) }
@@ -96,6 +97,33 @@ test "a name in the crew file, or the start of one, marks out only who is meant"
       _ = desk.respond("{typed} 19:00")
       out = desk.sheet.rows.filter(row => row.wrap is not none).map(row => row.person.name)
       expect (typed, out) == (typed, roster.meant_by(typed))
+    }
+  }
+}
+
+// Words that mean something in a line, and that a name may have too.
+table Word    | written: Str {
+  four_digits | "1900"
+  hour        | "7"
+  half_day    | "7pm"
+  pm          | "PM"
+  walk        | "Walk"
+  w           | "W"
+  clear       | "Clear"
+  plain       | "Driver"
+}
+
+test "only a time that's typed after a whole name marks it out" (first: Word, rest: List<Word>) {
+  name = ([first] + rest.first_items(3)).map(word => word.written).join(" ")
+  crew = samples.crew_in("first call: 07:00\ngrace: 5m\nOffice: rest 10h, walk 0m\n  {name}")
+  times: List<(Str, OutTime?)> = [("", none), ("21:30", 1290), ("9:30 pm", 1290)]
+  for (time, out) in times {
+    for walk in ["", "walk", "walking", "w"] {
+      line = "{name} {time} {walk}"
+      var desk = Desk.new(crew)
+      _ = desk.respond(line)
+      expected = out.map(minute => Wrap { out: minute, is_walking: walk != "" })
+      expect (line, desk.sheet.rows[0].wrap) == (line, expected)
     }
   }
 }
