@@ -27,6 +27,6 @@
 - Without a terminal, a line that isn't y, yes, n or no drops the entry that was asked about, and is read as the next entry.
 - Names ignore case and spacing, but not accents. No two people or departments may share one, and none may have a colon.
 - A whole name wins over a longer one that begins with it. A part of a name that fits several enters nothing, and lists them.
-- A whole name that reads like an entry, such as Driver 1900, is taken as the name. The one-word commands, such as `done`, win over a name.
+- A whole name that reads like an entry, such as Driver 1900, is taken as the name, so it still needs a time after it, even with `walk`. The one-word commands, such as `done`, win over a name.
 - A department with nobody in it is left off the sheet, but is still a name: typing it marks nobody out, and says so. A crew file with nobody in it is refused.
 - It exits with 2 if the crew file is missing or wrong, and with 1 if the input can't be read. A refused line gets a reply, and doesn't change the exit code.

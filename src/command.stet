@@ -30,7 +30,8 @@ pub fn parse(line: Str, directory: Directory) -> Command {
   if cleared is some(name) and directory.has(name) { return :clear(name) }
   if directory.has(typed) { return :show(typed) }
 
-  parse_entry(words) else if cleared is some(name) { :clear(name) } else { :show(typed) }
+  if parse_entry(words, directory) is some(entry) { return entry }
+  if cleared is some(name) { :clear(name) } else { :show(typed) }
 }
 
 fn parse_clear(words: [Str]) -> Text? {
@@ -42,8 +43,10 @@ fn parse_clear(words: [Str]) -> Text? {
 }
 
 // Reads NAME TIME [am|pm] [walk] from its end, since a name may have any words in it.
-fn parse_entry(words: [Str]) -> Command? {
+fn parse_entry(words: [Str], directory: Directory) -> Command? {
   (before_walk, walk) = split_last(words, ["walk", "walking", "w"])
+  if directory.has(before_walk.join(" ")) { return none }  // The time was left out.
+
   (before_half, half) = split_last(before_walk, ["am", "pm"])
   if before_half.size < 2 { return none }
 
