@@ -72,9 +72,12 @@ pub fn Desk.respond(edit self, line: Str) -> Reply {
         @sheet == old @sheet and asks(result, name, :clear, report.clear_question(@sheet, name))
     :show(typed) if (old @directory).matches(typed) is [name] =>
       @sheet == old @sheet and result == :say(report.calls(@sheet, name))
+    :list => @sheet == old @sheet and result == :say(report.listing(@sheet))
     else => @sheet == old @sheet and result is not :ask(_)
   }
 
+  // Only a blank line goes without a reply, and only `done` leaves.
+  claim (result is :silence) == (command.parse(line, old @directory) is :blank)
   claim (result is :leave) == (command.parse(line, old @directory) is :done)
   claim identical(@directory, old @directory)
 

@@ -49,6 +49,11 @@ spec fn is_yes(line: Str) -> Bool {
   word == "y" or word == "yes"
 }
 
+spec fn is_no(line: Str) -> Bool {
+  word = line.trim().lower_ascii()
+  word == "n" or word == "no"
+}
+
 // Returns none if the question wasn't answered. A piped list of entries doesn't expect a question,
 // so a line that isn't an answer is kept as the next entry.
 pub fn Keyboard.confirm(edit self, question: Str) -> Bool? {
@@ -57,6 +62,12 @@ pub fn Keyboard.confirm(edit self, question: Str) -> Bool? {
   claim if succeeds and result == true {
     last prompt.confirm returned true
       or (last Keyboard.read_plain_line returned some(line) and is_yes(line))
+  }
+
+  // A no has to be given too, since it marks the rest of a department out.
+  claim if succeeds and result == false {
+    last prompt.confirm returned false
+      or (last Keyboard.read_plain_line returned some(line) and is_no(line))
   }
 
   if @editor is some(editor) { return ask_on_terminal(editor, question) }

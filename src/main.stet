@@ -17,6 +17,9 @@ data Options {
 
 Options is cli.Cli { crew as "CREW_FILE" }
 
+// The desk starts with the crew as it was read.
+claim before Desk.new(given) { last crew.parse returned parsed and parsed == given }
+
 // The desk gets each line as it was read.
 claim before Desk.respond(_, line) {
   last Keyboard.read_line returned some(typed) and typed == line
@@ -80,6 +83,7 @@ fn carry_out(line: Str, edit desk: Desk, edit keyboard: Keyboard) -> Next {
   // Every question is put, every answer is acted on, and every reply is printed.
   claim after Desk.respond(_, _) returned :ask(_) { Keyboard.confirm called }
   claim after Keyboard.confirm(_, _) returned some(_) { Desk.settle called }
+  claim after Keyboard.confirm(_, _) returned none { Console.print called }
   claim after Desk.respond(_, _) returned :say(text) { Console.print(text) called }
   claim after Desk.settle(_, _, _) returned text { Console.print(text) called }
 
