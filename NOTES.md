@@ -5,6 +5,8 @@
 - **Does grace round down?** It's taken to: with 5 minutes of grace, 19:05 counts as 19:00, and 19:06 as 19:15. Rest can then be up to the grace minutes short of the time really spent away. The grace is one figure for the whole crew, and applies after the walking allowance.
 - **Is the call always tomorrow?** "No earlier quarter hour would qualify" is taken to win. Someone who is out at 09:00 with 10 hours' rest is told "19:00 today".
 - **What about the night the clocks change?** The spec has no dates, so the desk counts minutes on one clock. When the clocks go forward overnight, add the lost hour to each rest period in that day's crew file.
+- **Should a wrap that's typed on a terminal be recordable with `| tee` or `> file`?** The spec doesn't say, so replies simply go to standard output. With `> file` they aren't on the screen. Through `tee` they arrive while the next prompt is open, and are shown out of line, and a Ctrl-C between two prompts ends `tee` and so the desk. Running it under `script` works. The desk could reply on the terminal and pass on only the closing sheet, but a record would then be empty if the terminal was lost. Or it could do without completion there.
+- **Should a terminal that can't edit lines answer as other terminals do?** It takes answers as a pipe does, which never overwrites without a yes. So at a question, Enter alone drops the whole entry, where it's otherwise a no, Ctrl-C only drops the line, and Ctrl-D ends the wrap.
 
 ## Rules that must always hold
 1. Nobody is called back before they've had their department's rest, counted from their effective out time.
@@ -23,7 +25,7 @@
 - The whole crew's call covers only those who are out, and says how many aren't.
 - Marking a department out asks once about all who already have a time, even the same one. After a no they keep theirs, and the others are still marked out.
 - On a terminal, Enter alone answers no. Ctrl-C drops the line or the whole entry that's being asked about, and never leaves the desk.
-- A terminal that can't edit lines takes answers as a pipe does, and there Ctrl-C only drops the line.
+- A question that comes up in a paste is answered on the keyboard, and not by the paste's next line.
 - Without a terminal, a line that isn't y, yes, n or no drops the entry that was asked about, and is read as the next entry.
 - Names ignore case and spacing, but not accents. No two people or departments may share one, and none may have a colon.
 - A whole name wins over a longer one that begins with it. A part of a name that fits several enters nothing, and lists them.

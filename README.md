@@ -24,7 +24,7 @@ It lists the crew by department, and then takes one entry on each line:
 | `list`, `help` | show the whole crew, or these commands |
 | `done`, or Ctrl-D | print the whole sheet, and leave. Nothing is saved |
 
-A time is `19:07`, `1907` or `7:07pm`. A name completes as you type it, and the right arrow accepts it. Tab completes a first name, a surname or a department, and the start of one is enough if it fits only one name. Entries can be piped in too.
+A time is `19:07`, `1907` or `7:07pm`. At the start of a line, a name completes as you type it, and the right arrow accepts it. Tab completes a first name, a surname or a department, and the start of one is enough if it fits only one name. Entries can be piped in too.
 
 ## The crew file
 
@@ -48,17 +48,17 @@ Proved, for every out time, rest period, allowance and grace:
 - The whole crew's call is the first one that's legal for everyone who is out.
 
 Proved, for every crew, line and answer:
-- In a crew file that's accepted, no two people or departments share a name, and everyone in a department has the same rest and allowance. The sheet starts with all of them on it, and nobody out. Looking up a whole name finds just that name.
+- In a crew file that's accepted, no two people or departments share a name, and everyone in a department has the same rest and allowance. The sheet starts with all of them on it, and nobody out. Looking up a whole name finds just that name, even if it's a department with nobody in it.
 - An entry for a name that has no time yet marks out everyone whom it covers, at the time that was read, and nobody else. If any of them has a time, the desk asks, and changes nothing yet. It asks before clearing a time too. No other line changes the sheet.
 - A yes overwrites or clears just the times of the name that was asked about. A no keeps every entered time, and after an entry, marks out the rest of that department. A question that isn't answered changes nothing.
-- The desk is only given a yes if the answer that was read is y or yes, or the terminal's prompt reported one. An answer settles only the question that it was given to.
-- Each line that's taken as an entry goes to the desk, until `done` or the end of the input, and every reply is printed. A reply's calls are taken from the sheet as that line or answer leaves it.
+- The desk is only given a yes if the answer that was read is y or yes, and a no if it's n or no, or if the terminal's prompt reported that answer. An answer settles only the question that it was given to.
+- Each line that's taken as an entry goes to the desk, until `done` or the end of the input, and every reply is printed. Only a line that's read as blank gets no reply. A reply's calls are taken from the sheet as that line or answer leaves it.
 - Nothing in a crew file or a typed line can crash the code that reads it, keeps the sheet or words the reply, short of running out of memory. That doesn't cover the libraries for input, output and line editing.
 
 The proofs stop at the text. These are only tested:
 - Reading a line into a command, a name and a time, and reading the right names and figures from the crew file.
 - Which spellings count as the same name, whom a part of a name fits, and completion.
 - The wording of each reply and question, including that each person is shown their own call, and the sheet that's printed at the start and the end.
-- Splitting the input into lines, taking a typed yes as one, keeping a line that isn't an answer as the next entry, the keys on a terminal, and the exit codes.
+- Splitting the input into lines, taking a typed yes or no as one, keeping a line that isn't an answer as the next entry, the keys on a terminal, and the exit codes.
 
-Besides examples, the tests compare all that a generated session prints with a slow model. Those sessions use `clear`, each way of writing a time, parts of names, unanswered questions and stray answers. Other tests type on a simulated terminal, and run a crew of 3,000 through the built program. No rule rests on a check at run time.
+Besides examples, the tests compare all that a generated session prints with a slow model. Those sessions use `clear`, each way of writing a time, parts of names, unanswered questions and stray answers. Generated crews, with empty departments and with names that begin alike or read like times, check who is marked out and when. Other tests type on a simulated terminal, and run a crew of 3,000 through the built program. No rule rests on a check at run time.
