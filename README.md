@@ -34,8 +34,10 @@ A time is `19:07`, `1907` or `7:07pm`. At the start of a line, a name completes 
     Camera: rest 11h, walk 20m
       Ana Ruiz
       Ben Okafor
+    Hair: rest 10h, walk 15m, precall 1h30m
+      Mia Cole
 
-An out time at or before `first call` is taken to be after midnight. `grace` is from 0m to 14m. Each department has its rest period and its allowance for a walking wrap, with its people indented below. A line that begins with `#` is a comment.
+An out time at or before `first call` is taken to be after midnight. `grace` is from 0m to 14m. Each department has its rest period and its allowance for a walking wrap, with its people indented below. If it comes in ahead of the general call, its line ends with a precall, in whole quarter hours up to 12h. A line that begins with `#` is a comment.
 
 The desk doesn't know the date. On the night that the clocks go forward, add an hour to each rest period.
 

@@ -3,11 +3,11 @@
 //     first call: 07:00
 //     grace: 5m
 //
-//     Camera: rest 11h, walk 20m
+//     Camera: rest 11h, walk 20m, precall 30m
 //       Ana Ruiz
 import unicode
 import ./clock { ClockTime }
-import ./turnaround { Grace, Minutes, Terms }
+import ./turnaround { Grace, Minutes, Precall, Terms }
 
 pub data Person { name: Text, department: Text, terms: Terms }
 
@@ -22,6 +22,7 @@ pub table Problem  | message: Str {
   repeated_setting | "this setting was already given"
   missing_settings | "\"first call:\" and \"grace:\" have to come before the departments"
   bad_department   | "expected a department such as \"Camera: rest 10h30m, walk 15m\""
+  bad_precall      | "a precall has to be whole quarter hours from 0m to 12h, such as 1h30m"
   no_department    | "this name isn't under a department"
   bad_name         | "a name can't be blank, or have a colon or a control character"
   repeated_name    | "a person or a department already has this name"
@@ -117,12 +118,20 @@ fn Draft.set_grace(edit self, value: Str) {
 
 fn Draft.start_department(edit self, label: Str, value: Str) {
   (some(_), some(grace)) = (@first_call, @grace) else fail Problem.missing_settings
-  (rest_part, some(walk_part)) = value.cut(',') else fail Problem.bad_department
+  (rest_part, some(after_rest)) = value.cut(',') else fail Problem.bad_department
+  (walk_part, precall_part) = after_rest.cut(',')
   rest = labeled_length("rest", rest_part) else fail Problem.bad_department
   allowance = labeled_length("walk", walk_part) else fail Problem.bad_department
+  precall = if precall_part is some(written) { parse_precall(written) } else { 0 }
   name = @reserve_name(label)
   @departments.push(name)
-  @department = Department { name, terms: Terms { rest, allowance, grace } }
+  @department = Department { name, terms: Terms { rest, allowance, grace, precall } }
+}
+
+fn parse_precall(text: Str) -> Precall {
+  if not text.lower_ascii().contains("precall") { fail Problem.bad_department }
+  length = labeled_length("precall", text) else fail Problem.bad_precall
+  Precall.of(length) else fail Problem.bad_precall
 }
 
 fn labeled_length(label: Str, text: Str) -> Minutes? {

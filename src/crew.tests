@@ -58,6 +58,34 @@ test "a mistake in the crew is reported with its line" {
   expect_refused("{settings}{camera}  Ana\n{camera}", 5, :repeated_name)
 }
 
+const hair = "{settings}Hair: rest 10h, walk 15m"
+
+test "a precall is whole quarter hours, from 0m to 12h" {
+  for minutes in 0..=13 * 60 {
+    text = "{hair}, precall {minutes}m\n  Mia Cole"
+    if minutes % 15 == 0 and minutes <= 720 {
+      expect parse(text).people[0].terms
+        == Terms { rest: 600, allowance: 15, grace: 5, precall: minutes }
+    } else {
+      expect_refused(text, 3, :bad_precall)
+    }
+  }
+}
+
+test "a precall covers only its own department" {
+  crew = parse("{hair},Precall 1h30m \n  Mia Cole\n{camera}  Ana Ruiz")
+  expect crew.people.map(person => person.terms.precall) == [90, 0]
+}
+
+test "a precall that can't be read is refused as one" {
+  length = each("", "30", "-15m", "15m30s", "1,5h", "soon", "99999999h", "30m, precall 30m")
+  expect_refused("{hair}, precall {length}", 3, :bad_precall)
+}
+
+test "nothing else may follow the walking allowance" {
+  expect_refused("{hair},{each("", " 30m", " lunch 30m")}", 3, :bad_department)
+}
+
 test "no text makes the reader panic" (text: Text) {
-  _ = parse(each("", settings, settings + camera) + text) catch _ { return }
+  _ = parse(each("", settings, settings + camera, "{hair}, precall") + text) catch _ { return }
 }

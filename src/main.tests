@@ -101,6 +101,16 @@ test "it doesn't start without a good crew file" with scenarios {
   })
 }
 
+test "a precall that's off the quarter hour, or over 12h, is refused" with scenarios {
+  hair = "Hair: rest 10h, walk 15m, precall {each("20m", "12h15m")}"
+  message = "a precall has to be whole quarter hours from 0m to 12h, such as 1h30m"
+  on_set(() => {
+    write_file("hair", "first call: 07:00\ngrace: 5m\n{hair}\n  Mia Cole\n")
+    expect run_command("hair")
+      == CommandResult { exit_code: 2, stderr: "wrapdesk: crew file, line 3: {message}\n" }
+  })
+}
+
 fn screen(app: HostProcess) -> Text {
   var pane = tui.Pane.new(80, 24, 0)
   _ = pane.push(app.terminal_output().bytes)

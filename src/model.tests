@@ -22,6 +22,7 @@ type Minute = Int where 0 <= it <= 59
 type GraceMinutes = Int where 0 <= it <= 14
 type RestMinutes = Int where 0 <= it <= 3600
 type WalkMinutes = Int where 0 <= it <= 120
+type PrecallQuarters = Int where 0 <= it <= 48
 
 type Notation = with_colon | four_digits | half_day | spaced_half_day | next_day
 data Time { hour: Hour, minute: Minute, notation: Notation }
@@ -46,7 +47,19 @@ type Line = mark_out(Entry) | clear(Name) | show(Name) | list | blank
 // typed whether or not there's a question.
 data Step { entry: Entry, answer: Answer?, then: Line, then_answer: Answer? }
 
-data Department { rest: RestMinutes, walk: WalkMinutes }
+data Department { rest: RestMinutes, walk: WalkMinutes, precall: PrecallQuarters? }
+
+fn Department.precall_minutes(self) -> Int { (@precall else 0) * 15 }
+
+fn Department.written(self) -> Text {
+  ending = if @precall is none { "" } else { ", precall {@precall_minutes()}m" }
+  "rest {@rest}m, walk {@walk}m{ending}"
+}
+
+fn Department.heading(self) -> Text {
+  ending = if @precall_minutes() == 0 { "" } else { ", precall {length(@precall_minutes())}" }
+  "rest {length(@rest)}, walk {length(@walk)}{ending}"
+}
 
 pub data Day {
   first_call: Time,
@@ -60,10 +73,10 @@ pub fn Day.crew_file(self) -> Text {
   """
     first call: {face(@first_call.on_clock())}
     grace: {@grace}m
-    Art: rest {@art.rest}m, walk {@art.walk}m
+    Art: {@art.written()}
       Ann Lee
       Bob Fox
-    Set: rest {@set.rest}m, walk {@set.walk}m
+    Set: {@set.written()}
       Artie Fox
     """
 }
@@ -183,10 +196,10 @@ fn ModelDesk.show(edit self, name: Name) {
 }
 
 fn ModelDesk.list(edit self) {
-  @say("Art (rest {length(@day.art.rest)}, walk {length(@day.art.walk)})")
+  @say("Art ({@day.art.heading()})")
   @show_person(0)
   @show_person(1)
-  @say("Set (rest {length(@day.set.rest)}, walk {length(@day.set.walk)})")
+  @say("Set ({@day.set.heading()})")
   @show_person(2)
   @show_whole_crew()
 }

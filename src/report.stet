@@ -9,9 +9,7 @@ pub fn listing(sheet: Sheet) -> Text {
   var text = ""
   for department in sheet.rows.chunks_by(row => row.person.department[..]) {
     person = department[0].person
-    rest = length_text(person.terms.rest)
-    allowance = length_text(person.terms.allowance)
-    text.add("{person.department} (rest {rest}, walk {allowance})\n{people(department)}")
+    text.add("{person.department} ({terms_text(person.terms)})\n{people(department)}")
   }
 
   text + whole_crew(sheet)
@@ -40,6 +38,11 @@ pub fn overwrite_question(sheet: Sheet, name: Str, typed: Wrap) -> Text {
 pub fn clear_question(sheet: Sheet, name: Str) -> Text {
   lines = sheet.rows_of(name).filter_map(row => already_out(row))
   "{lines.join("\n")}\nClear {if lines.size == 1 { "this time" } else { "these times" }}?"
+}
+
+fn terms_text(terms: Terms) -> Text {
+  text = "rest {length_text(terms.rest)}, walk {length_text(terms.allowance)}"
+  if terms.precall == 0 { text } else { "{text}, precall {length_text(terms.precall)}" }
 }
 
 fn already_out(row: Row) -> Text? {

@@ -7,11 +7,14 @@ pub type Minutes = Int where 0 <= it <= 1_000_000_000
 // A grace of 15 minutes or more would reach the next quarter hour.
 pub type Grace = Int where 0 <= it < 15
 
+// How long before the general call a department comes in.
+pub type Precall = Int where 0 <= it <= 12 * 60 and it % 15 == 0
+
 // A minute of the shooting day or the day after it.
 pub type OutTime = Int where 0 <= it < 48 * 60
 
 // What a crew member works under. `allowance` is the time for returning gear on a walking wrap.
-pub data Terms { rest: Minutes, allowance: Minutes, grace: Grace }
+pub data Terms { rest: Minutes, allowance: Minutes, grace: Grace, precall: Precall = 0 }
 
 // An out time, as the assistant director enters it.
 pub data Wrap { out: OutTime, is_walking: Bool = false }
@@ -70,4 +73,9 @@ pub proof fn later_out_never_calls_earlier(terms: Terms, sooner: Wrap, later: Wr
   require later.is_walking or not sooner.is_walking
 
   claim earliest_call(terms, sooner) <= earliest_call(terms, later)
+}
+
+pub proof fn precall_never_moves_a_call(terms: Terms, wrap: Wrap, precall: Precall) {
+  claim effective_out(Terms { ..terms, precall }, wrap) == effective_out(terms, wrap)
+  claim earliest_call(Terms { ..terms, precall }, wrap) == earliest_call(terms, wrap)
 }
