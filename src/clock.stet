@@ -7,6 +7,9 @@ const day = 24 * 60
 // What a clock shows, in minutes since midnight.
 pub type ClockTime = Int where 0 <= it < 24 * 60
 
+// A planned general call, which is one of tomorrow's quarter hours.
+pub type Plan = Int where 24 * 60 <= it < 48 * 60 and it % 15 == 0
+
 // Reads 19:07, 1907 or 7:07pm. Hours from 24 to 47 name the next day, as in 25:30.
 pub fn parse_time(text: Str) -> OutTime? {
   lower = text.lower_ascii()
@@ -55,6 +58,14 @@ pub proof fn midnight_keeps_the_order(first_call: ClockTime, sooner: OutTime, la
   claim place_in_day(sooner % (24 * 60), first_call) < place_in_day(later % (24 * 60), first_call)
 }
 
+// A plan is always tomorrow, so 01:30 and 25:30 agree. Returns none off the quarter hour.
+pub fn plan_at(typed: OutTime) -> Plan? {
+  claim (result is none) == (typed % 15 != 0)
+  claim if result is some(plan) { plan % (24 * 60) == typed % (24 * 60) }
+
+  Plan.of(typed % day + day)
+}
+
 // Shows a time as 19:07 on the shooting day, and with its day after that.
 pub fn time_text(minute: Int) -> Text {
   require minute >= 0
@@ -74,7 +85,9 @@ pub fn call_text(minute: Int) -> Text {
   if minute < day { "{time_text(minute)} today" } else { time_text(minute) }
 }
 
-pub fn length_text(length: Minutes) -> Text {
+pub fn length_text(length: Int) -> Text {
+  require length >= 0
+
   match (length / 60, length % 60) {
     (0, minutes) => "{minutes}m"
     (hours, 0) => "{hours}h"

@@ -2,7 +2,7 @@
 import unicode
 import ./clock
 import ./names { Directory }
-import ./turnaround { Wrap }
+import ./turnaround { OutTime, Wrap }
 
 // Each name is as it was typed, and hasn't been looked up yet.
 pub type Command =
@@ -10,6 +10,8 @@ pub type Command =
   | help
   | list
   | done
+  | show_plan
+  | set_plan(OutTime)
   | mark_out(name: Text, Wrap)
   | clear(name: Text)
   | show(name: Text)
@@ -22,7 +24,12 @@ pub fn parse(line: Str, directory: Directory) -> Command {
     "help" | "?" => return :help
     "list" => return :list
     "done" | "quit" => return :done
+    "plan" => return :show_plan
     else => {}
+  }
+
+  if split_time(words) is some(([word], time)) and word.equals_no_case_ascii("plan") {
+    return :set_plan(time)
   }
 
   // A whole name comes first, or asking for Driver 1900's call would mark them out at 19:00.
@@ -47,12 +54,18 @@ fn parse_entry(words: [Str], directory: Directory) -> Command? {
   (before_walk, walk) = split_last(words, ["walk", "walking", "w"])
   if directory.has(before_walk.join(" ")) { return none }  // The time was left out.
 
-  (before_half, half) = split_last(before_walk, ["am", "pm"])
+  (name, out) = try split_time(before_walk)
+  :mark_out(name.join(" "), Wrap { out, is_walking: walk is not none })
+}
+
+// Takes a time off the end, if there's at least one word before it.
+fn split_time(words: [Str]) -> ([Str], OutTime)? {
+  (before_half, half) = split_last(words, ["am", "pm"])
   if before_half.size < 2 { return none }
 
   time_index = before_half.size - 1
-  out = try clock.parse_time("{before_half[time_index]}{half else ""}")
-  :mark_out(before_half[..time_index].join(" "), Wrap { out, is_walking: walk is not none })
+  time = try clock.parse_time("{before_half[time_index]}{half else ""}")
+  (before_half[..time_index], time)
 }
 
 // Takes off the last word, if it's one of the choices.

@@ -1,7 +1,7 @@
 import ./samples
 
 fn read(line: Str) -> Command {
-  odd_names = "\n  Driver 1900\n  Unit 2 PM\n  Clear Day\n  Done"
+  odd_names = "\n  Driver 1900\n  Unit 2 PM\n  Clear Day\n  Done\n  Plan\n  Plan 0700"
   parse(line, Directory.new(samples.crew_in(samples.crew_file + odd_names)))
 }
 
@@ -16,7 +16,7 @@ test "a last word makes it a walking wrap" {
 }
 
 test "a name may look like a command or a time" {
-  name = each("List", "Done", "Clear Day", "Jo Walk", "Unit 2", "Driver 1900")
+  name = each("List", "Done", "Clear Day", "Jo Walk", "Unit 2", "Driver 1900", "Plan 0700")
   expect read("{name} 19:07") == :mark_out(name, Wrap { out: 1147 })
 }
 
@@ -33,6 +33,18 @@ test "a walking wrap with its time left out doesn't take one from the name" {
 test "a line that isn't quite an entry marks nobody out" {
   line = each("Ana", "Ana 19:77", "Ana 19:07 wlak", "Ana walk", "19:07", "19:07 walk", "Unit 2")
   expect read(line) == :show(line)
+}
+
+test "plan, alone or with just a time, wins over any name" {
+  expect read(each("plan", " Plan ")) == :show_plan
+  expect read(each("plan 07:00", "Plan 0700", "PLAN 7am", "plan 7:00 AM")) == :set_plan(420)
+}
+
+test "plan with anything else is a name or an entry" {
+  line = each("plan 7", "plan 07:60", "plan pm", "plan b", "planning")
+  expect read(line) == :show(line)
+  expect read("plan 19:00 walk") == :mark_out("plan", Wrap { out: 1140, is_walking: true })
+  expect read("plan b 19:00") == :mark_out("plan b", Wrap { out: 1140 })
 }
 
 expect read(" ") == :blank

@@ -2,18 +2,21 @@
 must not panic  // Nothing is saved, so a panic would lose every time that's been entered.
 
 import printf
+import ./clock { Plan }
 import ./command
 import ./crew { Crew, is_unambiguous }
 import ./names { Directory }
 import ./report
-import ./sheet { Row, Sheet, is_anyone_out, is_cleared, is_marked_out }
-import ./turnaround { Wrap }
+import ./sheet { Row, Sheet, is_anyone_out, is_cleared, is_marked_out, is_planned }
+import ./turnaround { OutTime, Wrap }
 
 const help = """
   NAME TIME        mark a person or a whole department out, at 19:07, 1907 or 7:07pm
   NAME TIME walk   the same, for a walking wrap
   NAME             show their call again
   clear NAME       take back a time that was entered by mistake
+  plan TIME        set or change tomorrow's general call, and check the wrap against it
+  plan             check it again
   list             show the whole crew
   done             show the whole crew, and leave
   The start of a first name or a surname will do, if it fits only one name.
@@ -55,8 +58,9 @@ pub fn Desk.respond(edit self, line: Str) -> Reply {
   // No line by itself can change a time that's been entered.
   claim keeps_entered_times(old @sheet.rows, @sheet.rows)
 
-  // An entry for one name is carried out at once, or else asked about as it was typed. No other
-  // line changes anything. The calls in a reply come from the sheet as the line leaves it.
+  // An entry for one name is carried out at once, or else asked about as it was typed. A plan
+  // is set at once. No other line changes anything. The calls in a reply come from the sheet as the
+  // line leaves it.
   claim match command.parse(line, old @directory) {
     :mark_out(typed, wrap) if (old @directory).matches(typed) is [name] => {
       if is_anyone_out(old @sheet, name) {
@@ -72,6 +76,10 @@ pub fn Desk.respond(edit self, line: Str) -> Reply {
         @sheet == old @sheet and asks(result, name, :clear, report.clear_question(@sheet, name))
     :show(typed) if (old @directory).matches(typed) is [name] =>
       @sheet == old @sheet and result == :say(report.calls(@sheet, name))
+    :set_plan(typed) if clock.plan_at(typed) is some(plan) =>
+      is_planned(old @sheet, @sheet, plan) and result == :say(report.plan_report(@sheet, plan))
+    :show_plan if (old @sheet).plan is some(plan) =>
+      @sheet == old @sheet and result == :say(report.plan_report(@sheet, plan))
     :list => @sheet == old @sheet and result == :say(report.listing(@sheet))
     else => @sheet == old @sheet and result is not :ask(_)
   }
@@ -86,6 +94,8 @@ pub fn Desk.respond(edit self, line: Str) -> Reply {
     :help => :say(help)
     :list => :say(report.listing(@sheet))
     :done => :leave
+    :show_plan => :say(report.plan_report(@sheet, @current_plan()))
+    :set_plan(typed) => @set_plan(typed)
     :show(typed) => :say(report.calls(@sheet, @resolve(typed)))
     :clear(typed) => @offer_to_clear(@resolve(typed))
     :mark_out(typed, wrap) => @mark_out(@resolve(typed), wrap)
@@ -132,6 +142,17 @@ fn Desk.mark_out(edit self, name: Str, wrap: Wrap) -> Reply {
 fn Desk.offer_to_clear(self, name: Str) -> Reply {
   if not @sheet.has_time_for(name) { return :say("{name} has no time to clear.") }
   :ask(Question { text: report.clear_question(@sheet, name), name, change: :clear })
+}
+
+fn Desk.set_plan(edit self, typed: OutTime) -> Reply {
+  plan =
+    clock.plan_at(typed) else return :say("Nothing entered: the plan has to be on a quarter hour.")
+  @sheet.set_plan(plan)
+  :say(report.plan_report(@sheet, plan))
+}
+
+fn Desk.current_plan(self) -> Plan {
+  @sheet.plan else fail Refusal { message: "There's no plan yet. Type plan TIME." }
 }
 
 // The one name that's meant, as the crew file spells it.

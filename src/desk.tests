@@ -170,6 +170,13 @@ test "a time that was entered by mistake can be cleared, after a yes" {
   expect reply.contains("earliest call {if is_yes { "06:00" } else { "09:00" }} tomorrow")
 }
 
+test "someone can be forced by more than the longest length in a crew file" {
+  longest = "Stunts: rest 1000000000m, walk 1000000000m\n  Pip"
+  var desk = Desk.new(samples.crew_in("{samples.crew_file}\n{longest}"))
+  _ = desk.respond("plan 00:00")
+  expect desk.respond("pip 24:00 walk") is :say(text) and text.contains("FORCED by 33333333h30m")
+}
+
 test "help lists the commands" {
   var desk = new_desk()
   expect desk.respond("help") == :say(help)

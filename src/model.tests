@@ -2,6 +2,7 @@
 
 // Few people and departments, so that entries often overlap. The first two are in Art.
 const people: List<Text> = ["Ann Lee", "Bob Fox", "Artie Fox"]
+const everyone = [0, 1, 2]
 
 // What's typed for a name, the names that it fits, and whom it covers if it fits just one.
 table Name        | written: Str | fits: Str              | covers: [Int] {
@@ -40,8 +41,12 @@ table Answer | written: Str | is_yes: Bool {
   no         | "No"         | false
 }
 
+// A plan is mostly on the quarter hour, or few would be accepted.
+type Quarter = Int where 0 <= it <= 95
+type PlanTime = on_quarter(Quarter, Notation) | any_minute(Time)
+
 data Entry { name: Name, time: Time, walk: Walk }
-type Line = mark_out(Entry) | clear(Name) | show(Name) | list | blank
+type Line = mark_out(Entry) | clear(Name) | show(Name) | list | blank | plan(PlanTime?)
 
 // Entries outnumber the other lines, or there would seldom be a time to ask about. An answer is
 // typed whether or not there's a question.
@@ -61,11 +66,13 @@ fn Department.heading(self) -> Text {
   "rest {length(@rest)}, walk {length(@walk)}{ending}"
 }
 
+// Unless `plan` is none, the session begins with it.
 pub data Day {
   first_call: Time,
   grace: GraceMinutes,
   art: Department,
   set: Department,
+  plan: PlanTime?,
   steps: List<Step>,
 }
 
@@ -88,6 +95,7 @@ pub fn Day.play(self) -> Session {
   var desk = ModelDesk { day: self }
   desk.list()
   desk.say("Type a name or a department and its out time, or help.")
+  if @plan is not none { desk.take_line(:plan(@plan), none) }
   for step in @steps {
     desk.take_line(:mark_out(step.entry), step.answer)
     desk.take_line(step.then, step.then_answer)
@@ -99,7 +107,13 @@ pub fn Day.play(self) -> Session {
 }
 
 data Out { minute: Int, is_walking: Bool }
-type ModelDesk { day: Day, outs: List<Out?> = [none, none, none], session: Session = Session {} }
+
+type ModelDesk {
+  day: Day,
+  outs: List<Out?> = [none, none, none],
+  plan: Int? = none,
+  session: Session = Session {},
+}
 
 fn ModelDesk.say(edit self, line: Str) { @session.printed.push(line) }
 
@@ -114,6 +128,8 @@ fn ModelDesk.take_line(edit self, line: Line, answer: Answer?) {
     :show(name) => if @finds(name) { @show(name) }
     :list => @list()
     :blank => {}
+    :plan(some(typed)) => @set_plan(typed.time())
+    :plan(none) => if @has_plan() { @report() }
   }
 
   // An answer that nobody asked for mustn't settle an earlier question.
@@ -178,6 +194,22 @@ fn ModelDesk.clear(edit self, name: Name, answer: Answer?) -> Bool {
   true
 }
 
+fn ModelDesk.set_plan(edit self, time: Time) {
+  if time.minute is not 0 | 15 | 30 | 45 {
+    return @say("Nothing entered: the plan has to be on a quarter hour.")
+  }
+
+  @plan = 1440 + time.on_clock()
+  @report()
+}
+
+fn ModelDesk.has_plan(edit self) -> Bool {
+  if @plan is none { @say("There's no plan yet. Type plan TIME.") }
+  @plan is not none
+}
+
+fn ModelDesk.report(edit self) { @show_whole_crew() }
+
 fn ModelDesk.ask(edit self, question: [Text], answer: Answer?) -> Bool? {
   for line in "{question.join("\n")} [y/n]".lines() { @say(line) }
   if answer is none { @say("Nothing entered: the question wasn't answered.") }
@@ -209,6 +241,11 @@ fn ModelDesk.show_person(edit self, person: Int) {
   (effective, call) = @day.effective_out_and_call(person, out)
   times = "out {@day.out_text(person, out)} counts as {dated(effective)} call {spoken(call)}"
   @say("{people[person]} {times}")
+
+  plan = @plan else return
+  var due = "due {spoken(@due(person, plan))}"
+  if @forced_by(person, plan) > 0 { due.add(", FORCED by {length(@forced_by(person, plan))}") }
+  @say(due)
 }
 
 fn ModelDesk.show_whole_crew(edit self) {
@@ -225,6 +262,39 @@ fn ModelDesk.show_whole_crew(edit self) {
     3 => "Whole crew: nobody is out yet."
     else => "Whole crew: earliest call {spoken(call)} so far, with {working} not out."
   })
+
+  if @plan is some(plan) { @show_plan(plan) }
+}
+
+fn ModelDesk.show_plan(edit self, plan: Int) {
+  var line = "Plan {spoken(plan)}: {@forced(plan).size} forced, 0 pushed."
+  if everyone.any(person => @outs[person] is not none) {
+    var earliest = 0
+    while not @forced(earliest).is_empty() { earliest += 15 }
+    setters = @forced(earliest - 15)
+    others = if setters.size > 1 { " and {setters.size - 1} more" } else { "" }
+    line.add(" Earliest general call {spoken(earliest)}, set by {people[setters[0]]}{others}.")
+  }
+
+  @say(line)
+}
+
+fn ModelDesk.call(self, person: Int) -> Int? {
+  @day.effective_out_and_call(person, try @outs[person]).1
+}
+
+fn ModelDesk.due(self, person: Int, general_call: Int) -> Int {
+  general_call - @day.department_of(person).precall_minutes()
+}
+
+// This is 0 or less for someone who isn't forced.
+fn ModelDesk.forced_by(self, person: Int, general_call: Int) -> Int {
+  call = @call(person) else return 0
+  call - @due(person, general_call)
+}
+
+fn ModelDesk.forced(self, general_call: Int) -> List<Int> {
+  everyone.filter(person => @forced_by(person, general_call) > 0)
 }
 
 fn Day.department_of(self, person: Int) -> Department {
@@ -268,6 +338,15 @@ fn Line.written(self) -> Text {
     :show(name) => name.written
     :list => "list"
     :blank => ""
+    :plan(some(typed)) => "plan {typed.time().written()}"
+    :plan(none) => "plan"
+  }
+}
+
+fn PlanTime.time(self) -> Time {
+  match self {
+    :on_quarter(quarter, notation) => Time { hour: quarter / 4, minute: quarter % 4 * 15, notation }
+    :any_minute(time) => time
   }
 }
 

@@ -1,6 +1,7 @@
 // The text that the assistant director reads.
 import unicode
-import ./clock { call_text, length_text, time_text }
+import ./clock { Plan, call_text, length_text, time_text }
+import ./planning { Due }
 import ./sheet { Row, Sheet }
 import ./turnaround { Terms, Wrap }
 
@@ -9,7 +10,7 @@ pub fn listing(sheet: Sheet) -> Text {
   var text = ""
   for department in sheet.rows.chunks_by(row => row.person.department[..]) {
     person = department[0].person
-    text.add("{person.department} ({terms_text(person.terms)})\n{people(department)}")
+    text.add("{person.department} ({terms_text(person.terms)})\n{people(department, sheet.plan)}")
   }
 
   text + whole_crew(sheet)
@@ -18,9 +19,12 @@ pub fn listing(sheet: Sheet) -> Text {
 // A line for each person, and then the whole crew's call.
 pub fn calls(sheet: Sheet, name: Str) -> Text {
   rows = sheet.rows_of(name)
-  lines = if rows.is_empty() { "{name} has nobody in it.\n" } else { people(rows) }
+  lines = if rows.is_empty() { "{name} has nobody in it.\n" } else { people(rows, sheet.plan) }
   lines + whole_crew(sheet)
 }
+
+// The reply to `plan`.
+pub fn plan_report(sheet: Sheet, _plan: Plan) -> Text { whole_crew(sheet) }
 
 // Names each time that the entry would overwrite.
 pub fn overwrite_question(sheet: Sheet, name: Str, typed: Wrap) -> Text {
@@ -49,9 +53,26 @@ fn already_out(row: Row) -> Text? {
   "{row.person.name} is already out at {wrap_text(row.person.terms, try row.wrap)}."
 }
 
-fn people(rows: [Row]) -> Text {
-  lines = unicode.format_table(rows.map(row => cells(row)), []).lines().map(line => "  {line}\n")
-  lines.join("")
+// With a plan, a due line follows the row of each person who's out.
+fn people(rows: [Row], plan: Plan?) -> Text {
+  var text = ""
+  for index, line in unicode.format_table(rows.map(row => cells(row)), []).lines() {
+    text.add("  {line}\n")
+    if (rows.get(index), plan) is (some(row), some(planned))
+        and planning.due(row, planned) is some(due) {
+      text.add("    {due_text(due)}\n")
+    }
+  }
+
+  text
+}
+
+fn due_text(due: Due) -> Text {
+  time = "due {call_text(due.time)}"
+  match due.standing {
+    :rested => time
+    :forced(minutes) => "{time}, FORCED by {length_text(minutes)}"
+  }
 }
 
 fn cells(row: Row) -> List<Text> {
@@ -70,10 +91,31 @@ fn wrap_text(terms: Terms, wrap: Wrap) -> Text {
   if wrap.is_walking { "{out} + {length_text(terms.allowance)} walk" } else { out }
 }
 
+// The lines that end every reply about the sheet.
 fn whole_crew(sheet: Sheet) -> Text {
+  plan = sheet.plan else return crew_call_line(sheet)
+  "{crew_call_line(sheet)}\n{plan_line(sheet.rows, plan)}"
+}
+
+fn crew_call_line(sheet: Sheet) -> Text {
   call = sheet.crew_call() else return "Whole crew: nobody is out yet."
   match sheet.still_working() {
     0 => "Whole crew: earliest call {call_text(call)}. Everyone is out."
     count => "Whole crew: earliest call {call_text(call)} so far, with {count} not out."
   }
+}
+
+fn plan_line(rows: [Row], plan: Plan) -> Text {
+  standings = rows.filter_map(row => planning.due(row, plan)?.standing)
+  forced = standings.count(standing => standing is :forced(_))
+  counts = "Plan {call_text(plan)}: {forced} forced, 0 pushed."
+  earliest = planning.earliest_general_call(rows) else return counts
+  set_by = first_and_more(planning.setters(rows, earliest))
+  "{counts} Earliest general call {call_text(earliest)}, set by {set_by}."
+}
+
+fn first_and_more(names: [Text]) -> Text {
+  require not names.is_empty()
+
+  if names.size == 1 { names[0] } else { "{names[0]} and {names.size - 1} more" }
 }

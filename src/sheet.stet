@@ -1,5 +1,5 @@
-// The out times that have been entered, and the whole crew's call.
-import ./clock { ClockTime }
+// The out times and the plan that have been entered, and the whole crew's call.
+import ./clock { ClockTime, Plan }
 import ./crew { Crew, Person }
 import ./turnaround { Wrap }
 
@@ -13,12 +13,17 @@ pub spec fn covers(name: Str, person: Person) -> Bool {
 
 fn Row.answers_to(self, name: Str) -> Bool { @person.name == name or @person.department == name }
 
-pub type Sheet { pub readonly first_call: ClockTime, pub readonly rows: List<Row> }
+pub type Sheet {
+  pub readonly first_call: ClockTime,
+  pub readonly rows: List<Row>,
+  pub readonly plan: Plan? = none,
+}
 
 pub fn Sheet.new(crew: Crew) -> Sheet {
   // Everyone starts on the sheet, under their own terms, and nobody is out.
   claim result.first_call == crew.first_call and result.rows.size == crew.people.size
   claim every index, row in result.rows { row.person == crew.people[index] and row.wrap is none }
+  claim result.plan is none
 
   Sheet { first_call: crew.first_call, rows: crew.people.map(person => Row { person }) }
 }
@@ -49,6 +54,7 @@ pub spec fn is_marked_out(
 ) -> Bool {
   wrap = Wrap { ..typed, out: clock.place_in_day(typed.out, before.first_call) }
   after.first_call == before.first_call
+    and after.plan == before.plan
     and after.rows.size == before.rows.size
     and every index, row in before.rows {
       is_changed = covers(name, row.person) and (overwrite or row.wrap is none)
@@ -70,6 +76,7 @@ pub fn Sheet.mark_out(edit self, name: Str, typed: Wrap, overwrite: Bool) {
 // Those whom the name covers have no time, and nothing else has changed.
 pub spec fn is_cleared(before: Sheet, after: Sheet, name: Str) -> Bool {
   after.first_call == before.first_call
+    and after.plan == before.plan
     and after.rows.size == before.rows.size
     and every index, row in before.rows {
       after.rows[index] == if covers(name, row.person) { Row { ..row, wrap: none } } else { row }
@@ -83,6 +90,17 @@ pub fn Sheet.clear(edit self, name: Str) {
   for edit row in @rows {
     if row.answers_to(name) { row.wrap = none }
   }
+}
+
+// The sheet has this plan, and nothing else has changed.
+pub spec fn is_planned(before: Sheet, after: Sheet, plan: Plan) -> Bool {
+  after.first_call == before.first_call and after.plan == plan and after.rows == before.rows
+}
+
+pub fn Sheet.set_plan(edit self, plan: Plan) {
+  claim is_planned(old self, self, plan)
+
+  @plan = plan
 }
 
 pub fn Sheet.still_working(self) -> Int { @rows.count(row => row.wrap is none) }
