@@ -170,6 +170,14 @@ test "a time that was entered by mistake can be cleared, after a yes" {
   expect reply.contains("earliest call {if is_yes { "06:00" } else { "09:00" }} tomorrow")
 }
 
+test "an out by that's over 24 hours after the first call can be entered" {
+  var desk = new_desk()
+  expect desk.respond("plan 20:00") is :say(report)
+    and report.contains("Grip: out by 10:05 tomorrow, or 09:35 tomorrow walking")
+  expect desk.respond("andy 34:05") is :say(in_time) and in_time.contains(" 0 forced")
+  expect desk.respond("li 34:06") is :say(late) and late.contains("FORCED by 15m")
+}
+
 test "someone can be forced by more than the longest length in a crew file" {
   longest = "Stunts: rest 1000000000m, walk 1000000000m\n  Pip"
   var desk = Desk.new(samples.crew_in("{samples.crew_file}\n{longest}"))

@@ -129,7 +129,7 @@ fn ModelDesk.take_line(edit self, line: Line, answer: Answer?) {
     :list => @list()
     :blank => {}
     :plan(some(typed)) => @set_plan(typed.time())
-    :plan(none) => if @has_plan() { @report() }
+    :plan(none) => if @plan_or_refuse() is some(plan) { @report(plan) }
   }
 
   // An answer that nobody asked for mustn't settle an earlier question.
@@ -199,16 +199,32 @@ fn ModelDesk.set_plan(edit self, time: Time) {
     return @say("Nothing entered: the plan has to be on a quarter hour.")
   }
 
-  @plan = 1440 + time.on_clock()
-  @report()
+  plan = 1440 + time.on_clock()
+  @plan = plan
+  @report(plan)
 }
 
-fn ModelDesk.has_plan(edit self) -> Bool {
+fn ModelDesk.plan_or_refuse(edit self) -> Int? {
   if @plan is none { @say("There's no plan yet. Type plan TIME.") }
-  @plan is not none
+  @plan
 }
 
-fn ModelDesk.report(edit self) { @show_whole_crew() }
+fn ModelDesk.report(edit self, plan: Int) {
+  var unlisted = @forced(plan)
+  while not unlisted.is_empty() {
+    var worst = unlisted[0]
+    for person in unlisted {
+      if @forced_by(person, plan) > @forced_by(worst, plan) { worst = person }
+    }
+
+    @say("{people[worst]}: FORCED by {length(@forced_by(worst, plan))}")
+    unlisted.retain(person => person != worst)
+  }
+
+  if @outs[0] is none or @outs[1] is none { @say("Art: {@day.out_by_text(0, plan)}") }
+  if @outs[2] is none { @say("Set: {@day.out_by_text(2, plan)}") }
+  @show_whole_crew()
+}
 
 fn ModelDesk.ask(edit self, question: [Text], answer: Answer?) -> Bool? {
   for line in "{question.join("\n")} [y/n]".lines() { @say(line) }
@@ -324,6 +340,25 @@ fn Day.effective_out_and_call(self, person: Int, out: Out) -> (Int, Int) {
   var call = 0
   while call < effective + department.rest or call < left { call += 15 }
   (effective, call)
+}
+
+fn Day.out_by_text(self, person: Int, plan: Int) -> Text {
+  match (@out_by(person, plan, is_walking: false), @out_by(person, plan, is_walking: true)) {
+    (none, none) => "forced at any out time"
+    (some(plain), none) => "out by {dated(plain)}"
+    (some(plain), some(walking)) => "out by {dated(plain)}, or {dated(walking)} walking"
+    (none, some(_)) => panic("walking never helps")
+  }
+}
+
+// Tries each minute that can be entered, from the last.
+fn Day.out_by(self, person: Int, plan: Int, is_walking: Bool) -> Int? {
+  due = plan - @department_of(person).precall_minutes()
+  for minute in reverse @first_call.on_clock() + 1..48 * 60 {
+    if @effective_out_and_call(person, Out { minute, is_walking }).1 <= due { return minute }
+  }
+
+  none
 }
 
 fn Day.out_text(self, person: Int, out: Out) -> Text {

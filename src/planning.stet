@@ -1,6 +1,7 @@
 // Checks the out times against tomorrow's general call. It only reads the sheet.
-import ./clock { Plan }
+import ./clock { ClockTime, Plan }
 import ./sheet { Row }
+import ./turnaround { OutTime, Terms, Wrap }
 
 // How someone who's out stands under a plan. `forced` has the minutes that they're short by.
 pub type Standing = rested | forced(Int)
@@ -28,6 +29,27 @@ pub fn due(row: Row, plan: Plan) -> Due? {
   Due { time: planned, standing: if planned < call { :forced(call - planned) } else { :rested } }
 }
 
+pub data Forced { name: Text, minutes: Int }
+
+// The worst come first, and ties keep the file's order.
+pub fn forced(rows: [Row], plan: Plan) -> List<Forced> {
+  claim result.size == rows.count(row => forces(plan, row))
+  claim every row in rows {
+    if due(row, plan)?.standing is some(:forced(minutes)) {
+      result.has(Forced { name: row.person.name, minutes })
+    }
+  }
+
+  claim every index in 1..result.size { result[index - 1].minutes >= result[index].minutes }
+
+  rows.filter_map(row => as_forced(row, plan)).sorted_by(person => -person.minutes)
+}
+
+fn as_forced(row: Row, plan: Plan) -> Forced? {
+  :forced(minutes) = (try due(row, plan)).standing else return none
+  Forced { name: row.person.name, minutes }
+}
+
 // Returns none if no general call could force anyone.
 pub fn earliest_general_call(rows: [Row]) -> Int? {
   claim (result is none) == rows.all(row => row.wrap is none)
@@ -52,3 +74,21 @@ pub fn setters(rows: [Row], general_call: Int) -> List<Text> {
 }
 
 fn general_call_needed(row: Row) -> Int? { try row.earliest_call() + row.person.terms.precall }
+
+// The last out time that forces nobody on these terms, or none if any would. No out time can be at
+// or before the first call.
+pub fn out_by(terms: Terms, is_walking: Bool, plan: Plan, first_call: ClockTime) -> OutTime? {
+  claim if result is some(last_out) { last_out > first_call }
+  claim every out: OutTime {
+    is_in_time = turnaround.earliest_call(terms, Wrap { out, is_walking }) <= plan - terms.precall
+    if out > first_call { is_in_time == (result is some(last_out) and out <= last_out) }
+  }
+
+  due_time = plan - terms.precall
+  last_effective_out = (due_time - terms.rest).floor_div(15) * 15
+
+  // The grace could pass the due time if the rest is shorter than it, and they have to have left.
+  last_release = min(last_effective_out + terms.grace, due_time)
+  last = if is_walking { last_release - terms.allowance } else { last_release }
+  if last > first_call { last } else { none }
+}

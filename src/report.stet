@@ -1,6 +1,6 @@
 // The text that the assistant director reads.
 import unicode
-import ./clock { Plan, call_text, length_text, time_text }
+import ./clock { ClockTime, Plan, call_text, length_text, time_text }
 import ./planning { Due }
 import ./sheet { Row, Sheet }
 import ./turnaround { Terms, Wrap }
@@ -23,8 +23,31 @@ pub fn calls(sheet: Sheet, name: Str) -> Text {
   lines + whole_crew(sheet)
 }
 
-// The reply to `plan`.
-pub fn plan_report(sheet: Sheet, _plan: Plan) -> Text { whole_crew(sheet) }
+// Who is forced, and when each department that's still working has to be out by.
+pub fn plan_report(sheet: Sheet, plan: Plan) -> Text {
+  var text = ""
+  for person in planning.forced(sheet.rows, plan) {
+    text.add("  {person.name}: FORCED by {length_text(person.minutes)}\n")
+  }
+
+  for department in sheet.rows.chunks_by(row => row.person.department[..]) {
+    if department.first_where(row => row.wrap is none) is some(row) {
+      out_by = out_by_text(row.person.terms, plan, sheet.first_call)
+      text.add("  {row.person.department}: {out_by}\n")
+    }
+  }
+
+  text + whole_crew(sheet)
+}
+
+fn out_by_text(terms: Terms, plan: Plan, first_call: ClockTime) -> Text {
+  plain =
+    planning.out_by(terms, is_walking: false, plan, first_call) else return "forced at any out time"
+  match planning.out_by(terms, is_walking: true, plan, first_call) {
+    some(walking) => "out by {time_text(plain)}, or {time_text(walking)} walking"
+    none => "out by {time_text(plain)}"
+  }
+}
 
 // Names each time that the entry would overwrite.
 pub fn overwrite_question(sheet: Sheet, name: Str, typed: Wrap) -> Text {
