@@ -14,6 +14,8 @@ pub type Command =
   | set_plan(OutTime)
   | mark_out(name: Text, Wrap)
   | clear(name: Text)
+  | push(name: Text)
+  | unpush(name: Text)
   | show(name: Text)
 
 pub fn parse(line: Str, directory: Directory) -> Command {
@@ -33,19 +35,23 @@ pub fn parse(line: Str, directory: Directory) -> Command {
   }
 
   // A whole name comes first, or asking for Driver 1900's call would mark them out at 19:00.
-  cleared = parse_clear(words)
-  if cleared is some(name) and directory.has(name) { return :clear(name) }
+  named = parse_verb_and_name(words)
+  if named is some(command) and directory.has(words[1..].join(" ")) { return command }
   if directory.has(typed) { return :show(typed) }
 
   if parse_entry(words, directory) is some(entry) { return entry }
-  if cleared is some(name) { :clear(name) } else { :show(typed) }
+  named else :show(typed)
 }
 
-fn parse_clear(words: [Str]) -> Text? {
-  if words.size > 1 and words[0].equals_no_case_ascii("clear") {
-    words[1..].join(" ")
-  } else {
-    none
+fn parse_verb_and_name(words: [Str]) -> Command? {
+  if words.size < 2 { return none }
+
+  name = words[1..].join(" ")
+  match words[0].lower_ascii() {
+    "clear" => :clear(name)
+    "push" => :push(name)
+    "unpush" => :unpush(name)
+    else => none
   }
 }
 

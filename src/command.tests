@@ -1,7 +1,7 @@
 import ./samples
 
 fn read(line: Str) -> Command {
-  odd_names = "\n  Driver 1900\n  Unit 2 PM\n  Clear Day\n  Done\n  Plan\n  Plan 0700"
+  odd_names = "\n  Driver 1900\n  Unit 2 PM\n  Clear Day\n  Done\n  Plan\n  Plan 0700\n  Push Pin"
   parse(line, Directory.new(samples.crew_in(samples.crew_file + odd_names)))
 }
 
@@ -21,9 +21,11 @@ test "a name may look like a command or a time" {
 }
 
 test "a whole name isn't taken for an entry or a command" {
-  name = each("Driver 1900", "unit 2 pm", "Clear Day")
+  name = each("Driver 1900", "unit 2 pm", "Clear Day", "Push Pin")
   expect read(name) == :show(name)
   expect read("clear {name}") == :clear(name)
+  expect read("push {name}") == :push(name)
+  expect read("unpush {name}") == :unpush(name)
 }
 
 test "a walking wrap with its time left out doesn't take one from the name" {
@@ -47,8 +49,16 @@ test "plan with anything else is a name or an entry" {
   expect read("plan b 19:00") == :mark_out("plan b", Wrap { out: 1140 })
 }
 
+test "a verb with no name after it is the start of a name" {
+  verb = each("clear", "push", "unpush")
+  expect read(verb) == :show(verb)
+  expect read("{verb} 19:00") == :mark_out(verb, Wrap { out: 1140 })
+}
+
 expect read(" ") == :blank
 expect read("Clear Ana Ruiz") == :clear("Ana Ruiz")
+expect read("PUSH ana") == :push("ana")
+expect read("Unpush  ana r") == :unpush("ana r")
 expect read("LIST") == :list
 expect read("?") == :help
 expect read("done") == :done

@@ -7,7 +7,7 @@ import ./command
 import ./crew { Crew, is_unambiguous }
 import ./names { Directory }
 import ./report
-import ./sheet { Row, Sheet, is_anyone_out, is_cleared, is_marked_out, is_planned }
+import ./sheet { Row, Sheet, is_anyone_out, is_cleared, is_marked_out, is_planned, is_push_set }
 import ./turnaround { OutTime, Wrap }
 
 const help = """
@@ -17,6 +17,8 @@ const help = """
   clear NAME       take back a time that was entered by mistake
   plan TIME        set or change tomorrow's general call, and check the wrap against it
   plan             check it again
+  push NAME        let a person or a department come in late, so that they aren't forced
+  unpush NAME      take that back
   list             show the whole crew
   done             show the whole crew, and leave
   The start of a first name or a surname will do, if it fits only one name.
@@ -43,8 +45,9 @@ pub fn Desk.new(crew: Crew) -> Desk {
 }
 
 spec fn keeps_entered_times(before: [Row], after: [Row]) -> Bool {
-  after.size == before.size
-    and every index, row in before { row.wrap is none or after[index] == row }
+  after.size == before.size and every index, row in before {
+    row.wrap is none or (after[index].person == row.person and after[index].wrap == row.wrap)
+  }
 }
 
 spec fn asks(reply: Reply, name: Str, change: Change, text: Str) -> Bool {
@@ -59,8 +62,8 @@ pub fn Desk.respond(edit self, line: Str) -> Reply {
   claim keeps_entered_times(old @sheet.rows, @sheet.rows)
 
   // An entry for one name is carried out at once, or else asked about as it was typed. A plan
-  // is set at once. No other line changes anything. The calls in a reply come from the sheet as the
-  // line leaves it.
+  // or a push is set at once. No other line changes anything. The calls in a reply come from the
+  // sheet as the line leaves it.
   claim match command.parse(line, old @directory) {
     :mark_out(typed, wrap) if (old @directory).matches(typed) is [name] => {
       if is_anyone_out(old @sheet, name) {
@@ -80,6 +83,10 @@ pub fn Desk.respond(edit self, line: Str) -> Reply {
       is_planned(old @sheet, @sheet, plan) and result == :say(report.plan_report(@sheet, plan))
     :show_plan if (old @sheet).plan is some(plan) =>
       @sheet == old @sheet and result == :say(report.plan_report(@sheet, plan))
+    :push(typed) if (old @sheet).plan is not none and (old @directory).matches(typed) is [name] =>
+      is_push_set(old @sheet, @sheet, name, true) and result == :say(report.calls(@sheet, name))
+    :unpush(typed) if (old @sheet).plan is not none and (old @directory).matches(typed) is [name] =>
+      is_push_set(old @sheet, @sheet, name, false) and result == :say(report.calls(@sheet, name))
     :list => @sheet == old @sheet and result == :say(report.listing(@sheet))
     else => @sheet == old @sheet and result is not :ask(_)
   }
@@ -96,6 +103,8 @@ pub fn Desk.respond(edit self, line: Str) -> Reply {
     :done => :leave
     :show_plan => :say(report.plan_report(@sheet, @current_plan()))
     :set_plan(typed) => @set_plan(typed)
+    :push(typed) => @set_push(typed, has_push: true)
+    :unpush(typed) => @set_push(typed, has_push: false)
     :show(typed) => :say(report.calls(@sheet, @resolve(typed)))
     :clear(typed) => @offer_to_clear(@resolve(typed))
     :mark_out(typed, wrap) => @mark_out(@resolve(typed), wrap)
@@ -149,6 +158,13 @@ fn Desk.set_plan(edit self, typed: OutTime) -> Reply {
     clock.plan_at(typed) else return :say("Nothing entered: the plan has to be on a quarter hour.")
   @sheet.set_plan(plan)
   :say(report.plan_report(@sheet, plan))
+}
+
+fn Desk.set_push(edit self, typed: Str, has_push: Bool) -> Reply {
+  _ = @current_plan()  // Without a plan, that's the reply even for an unknown name.
+  name = @resolve(typed)
+  @sheet.set_push(name, has_push)
+  :say(report.calls(@sheet, name))
 }
 
 fn Desk.current_plan(self) -> Plan {

@@ -110,6 +110,8 @@ table Word    | written: Str {
   walk        | "Walk"
   w           | "W"
   clear       | "Clear"
+  push        | "Push"
+  unpush      | "Unpush"
   plain       | "Driver"
 }
 
@@ -188,4 +190,5 @@ test "someone can be forced by more than the longest length in a crew file" {
 test "help lists the commands" {
   var desk = new_desk()
   expect desk.respond("help") == :say(help)
+  for command in ["plan TIME", "push NAME", "unpush NAME"] { expect help.contains("\n{command} ") }
 }

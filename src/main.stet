@@ -39,6 +39,7 @@ claim before Desk.settle(_, question, is_yes) inside carry_out {
 claim never uses sheet.Sheet.mark_out except [Desk.respond, Desk.settle]
 claim never uses sheet.Sheet.clear except [Desk.settle]
 claim never uses sheet.Sheet.set_plan except [Desk.respond]
+claim never uses sheet.Sheet.set_push except [Desk.respond]
 claim never uses sheet.Sheet.new except [Desk.new]
 claim before Desk.new(_) { not Desk.new called }
 

@@ -46,7 +46,16 @@ type Quarter = Int where 0 <= it <= 95
 type PlanTime = on_quarter(Quarter, Notation) | any_minute(Time)
 
 data Entry { name: Name, time: Time, walk: Walk }
-type Line = mark_out(Entry) | clear(Name) | show(Name) | list | blank | plan(PlanTime?)
+
+type Line =
+  | mark_out(Entry)
+  | clear(Name)
+  | show(Name)
+  | list
+  | blank
+  | plan(PlanTime?)
+  | push(Name)
+  | unpush(Name)
 
 // Entries outnumber the other lines, or there would seldom be a time to ask about. An answer is
 // typed whether or not there's a question.
@@ -112,6 +121,7 @@ type ModelDesk {
   day: Day,
   outs: List<Out?> = [none, none, none],
   plan: Int? = none,
+  pushes: List<Bool> = [false, false, false],
   session: Session = Session {},
 }
 
@@ -130,6 +140,8 @@ fn ModelDesk.take_line(edit self, line: Line, answer: Answer?) {
     :blank => {}
     :plan(some(typed)) => @set_plan(typed.time())
     :plan(none) => if @plan_or_refuse() is some(plan) { @report(plan) }
+    :push(name) => @push(name, true)
+    :unpush(name) => @push(name, false)
   }
 
   // An answer that nobody asked for mustn't settle an earlier question.
@@ -204,6 +216,12 @@ fn ModelDesk.set_plan(edit self, time: Time) {
   @report(plan)
 }
 
+fn ModelDesk.push(edit self, name: Name, has_push: Bool) {
+  if @plan_or_refuse() is none or not @finds(name) { return }
+  for person in name.covers { @pushes[person] = has_push }
+  @show(name)
+}
+
 fn ModelDesk.plan_or_refuse(edit self) -> Int? {
   if @plan is none { @say("There's no plan yet. Type plan TIME.") }
   @plan
@@ -261,6 +279,7 @@ fn ModelDesk.show_person(edit self, person: Int) {
   plan = @plan else return
   var due = "due {spoken(@due(person, plan))}"
   if @forced_by(person, plan) > 0 { due.add(", FORCED by {length(@forced_by(person, plan))}") }
+  if @pushed_by(person, plan) > 0 { due.add(", pushed by {length(@pushed_by(person, plan))}") }
   @say(due)
 }
 
@@ -283,8 +302,9 @@ fn ModelDesk.show_whole_crew(edit self) {
 }
 
 fn ModelDesk.show_plan(edit self, plan: Int) {
-  var line = "Plan {spoken(plan)}: {@forced(plan).size} forced, 0 pushed."
-  if everyone.any(person => @outs[person] is not none) {
+  pushed = everyone.count(person => @pushed_by(person, plan) > 0)
+  var line = "Plan {spoken(plan)}: {@forced(plan).size} forced, {pushed} pushed."
+  if everyone.any(person => @outs[person] is not none and not @pushes[person]) {
     var earliest = 0
     while not @forced(earliest).is_empty() { earliest += 15 }
     setters = @forced(earliest - 15)
@@ -299,8 +319,17 @@ fn ModelDesk.call(self, person: Int) -> Int? {
   @day.effective_out_and_call(person, try @outs[person]).1
 }
 
-fn ModelDesk.due(self, person: Int, general_call: Int) -> Int {
+fn ModelDesk.planned(self, person: Int, general_call: Int) -> Int {
   general_call - @day.department_of(person).precall_minutes()
+}
+
+fn ModelDesk.due(self, person: Int, general_call: Int) -> Int {
+  planned = @planned(person, general_call)
+  if @pushes[person] and @call(person) is some(call) { max(planned, call) } else { planned }
+}
+
+fn ModelDesk.pushed_by(self, person: Int, general_call: Int) -> Int {
+  @due(person, general_call) - @planned(person, general_call)
 }
 
 // This is 0 or less for someone who isn't forced.
@@ -375,6 +404,8 @@ fn Line.written(self) -> Text {
     :blank => ""
     :plan(some(typed)) => "plan {typed.time().written()}"
     :plan(none) => "plan"
+    :push(name) => "push {name.written}"
+    :unpush(name) => "unpush {name.written}"
   }
 }
 

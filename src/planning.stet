@@ -3,14 +3,17 @@ import ./clock { ClockTime, Plan }
 import ./sheet { Row }
 import ./turnaround { OutTime, Terms, Wrap }
 
-// How someone who's out stands under a plan. `forced` has the minutes that they're short by.
-pub type Standing = rested | forced(Int)
+// How someone who's out stands under a plan. `forced` has the minutes that they're short by, and
+// `pushed` the minutes that a push makes them later by.
+pub type Standing = rested | forced(Int) | pushed(Int)
 
 pub data Due { time: Int, standing: Standing }
 
 // Whether a general call would have this person in before their earliest call.
 pub spec fn forces(general_call: Int, row: Row) -> Bool {
-  row.earliest_call() is some(call) and general_call - row.person.terms.precall < call
+  not row.has_push
+    and row.earliest_call() is some(call)
+    and general_call - row.person.terms.precall < call
 }
 
 // Returns none for someone who isn't out yet.
@@ -18,15 +21,29 @@ pub fn due(row: Row, plan: Plan) -> Due? {
   claim (result is none) == (row.wrap is none)
   claim if result is some(found) and row.earliest_call() is some(call) {
     planned = plan - row.person.terms.precall
-    match found.standing {
-      :rested => found.time == planned and planned >= call
-      :forced(minutes) => found.time == planned and minutes == call - planned and minutes > 0
-    }
+    found.time == (if row.has_push { max(planned, call) } else { planned })
+      and match found.standing {
+        :rested => planned >= call
+        :forced(minutes) => not row.has_push and minutes == call - planned and minutes > 0
+        :pushed(minutes) => row.has_push and minutes == call - planned and minutes > 0
+      }
+  }
+
+  // Nobody is given a due time that's too early without being told that they're forced.
+  claim if result is some(found) and row.wrap is some(wrap) {
+    (found.standing is :forced(_))
+      == not turnaround.is_legal_call(row.person.terms, wrap, found.time)
   }
 
   call = try row.earliest_call()
   planned = plan - row.person.terms.precall
-  Due { time: planned, standing: if planned < call { :forced(call - planned) } else { :rested } }
+  if planned >= call {
+    Due { time: planned, standing: :rested }
+  } else if row.has_push {
+    Due { time: call, standing: :pushed(call - planned) }
+  } else {
+    Due { time: planned, standing: :forced(call - planned) }
+  }
 }
 
 pub data Forced { name: Text, minutes: Int }
@@ -52,7 +69,7 @@ fn as_forced(row: Row, plan: Plan) -> Forced? {
 
 // Returns none if no general call could force anyone.
 pub fn earliest_general_call(rows: [Row]) -> Int? {
-  claim (result is none) == rows.all(row => row.wrap is none)
+  claim (result is none) == rows.all(row => row.wrap is none or row.has_push)
   claim if result is some(call) {
     call % 15 == 0 and every row in rows { not forces(call, row) }
   }
@@ -73,10 +90,12 @@ pub fn setters(rows: [Row], general_call: Int) -> List<Text> {
     .map(row => row.person.name)
 }
 
-fn general_call_needed(row: Row) -> Int? { try row.earliest_call() + row.person.terms.precall }
+fn general_call_needed(row: Row) -> Int? {
+  if row.has_push { none } else { try row.earliest_call() + row.person.terms.precall }
+}
 
-// The last out time that forces nobody on these terms, or none if any would. No out time can be at
-// or before the first call.
+// The last out time that doesn't force someone with no push, or none if any would. No out time can
+// be at or before the first call.
 pub fn out_by(terms: Terms, is_walking: Bool, plan: Plan, first_call: ClockTime) -> OutTime? {
   claim if result is some(last_out) { last_out > first_call }
   claim every out: OutTime {

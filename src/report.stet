@@ -95,6 +95,7 @@ fn due_text(due: Due) -> Text {
   match due.standing {
     :rested => time
     :forced(minutes) => "{time}, FORCED by {length_text(minutes)}"
+    :pushed(minutes) => "{time}, pushed by {length_text(minutes)}"
   }
 }
 
@@ -131,7 +132,8 @@ fn crew_call_line(sheet: Sheet) -> Text {
 fn plan_line(rows: [Row], plan: Plan) -> Text {
   standings = rows.filter_map(row => planning.due(row, plan)?.standing)
   forced = standings.count(standing => standing is :forced(_))
-  counts = "Plan {call_text(plan)}: {forced} forced, 0 pushed."
+  pushed = standings.count(standing => standing is :pushed(_))
+  counts = "Plan {call_text(plan)}: {forced} forced, {pushed} pushed."
   earliest = planning.earliest_general_call(rows) else return counts
   set_by = first_and_more(planning.setters(rows, earliest))
   "{counts} Earliest general call {call_text(earliest)}, set by {set_by}."

@@ -1,10 +1,10 @@
-// The out times and the plan that have been entered, and the whole crew's call.
+// The out times, the plan and the pushes that have been entered, and the whole crew's call.
 import ./clock { ClockTime, Plan }
 import ./crew { Crew, Person }
 import ./turnaround { Wrap }
 
-// `wrap` is none while the person is still working.
-pub data Row { person: Person, wrap: Wrap? = none }
+// `wrap` is none while the person is still working. A push lets them come in later than planned.
+pub data Row { person: Person, wrap: Wrap? = none, has_push: Bool = false }
 
 // `name` is a person's or a department's, spelled as in the crew file.
 pub spec fn covers(name: Str, person: Person) -> Bool {
@@ -20,10 +20,10 @@ pub type Sheet {
 }
 
 pub fn Sheet.new(crew: Crew) -> Sheet {
-  // Everyone starts on the sheet, under their own terms, and nobody is out.
+  // Everyone starts on the sheet, under their own terms, and nobody is out or has a push.
   claim result.first_call == crew.first_call and result.rows.size == crew.people.size
   claim every index, row in result.rows { row.person == crew.people[index] and row.wrap is none }
-  claim result.plan is none
+  claim result.plan is none and every row in result.rows { not row.has_push }
 
   Sheet { first_call: crew.first_call, rows: crew.people.map(person => Row { person }) }
 }
@@ -101,6 +101,24 @@ pub fn Sheet.set_plan(edit self, plan: Plan) {
   claim is_planned(old self, self, plan)
 
   @plan = plan
+}
+
+// Those whom the name covers have a push or have none, and nothing else has changed.
+pub spec fn is_push_set(before: Sheet, after: Sheet, name: Str, has_push: Bool) -> Bool {
+  after.first_call == before.first_call
+    and after.plan == before.plan
+    and after.rows.size == before.rows.size
+    and every index, row in before.rows {
+      after.rows[index] == if covers(name, row.person) { Row { ..row, has_push } } else { row }
+    }
+}
+
+pub fn Sheet.set_push(edit self, name: Str, has_push: Bool) {
+  claim is_push_set(old self, self, name, has_push)
+
+  for edit row in @rows {
+    if row.answers_to(name) { row.has_push = has_push }
+  }
 }
 
 pub fn Sheet.still_working(self) -> Int { @rows.count(row => row.wrap is none) }
