@@ -202,6 +202,16 @@ test "on a terminal, only a yes clears" with scenarios {
   })
 }
 
+test "on a terminal, plan isn't taken for a name that's suggested" with scenarios {
+  on_set(() => {
+    write_file("planners", "{samples.crew_file}\nPlanning: rest 10h, walk 0m\n  Jo Plant")
+    app = at_terminal("planners")
+    press(app, "plan", "out> planning")
+    press(app, "\r", "There's no plan yet. Type plan TIME.\nout>")
+    press(app, "plan 7am\r", "Plan 07:00 tomorrow: 0 forced, 0 pushed.\nout>")
+  })
+}
+
 test "each line of a paste is an entry" with scenarios {
   on_set(() => {
     press(
@@ -272,4 +282,354 @@ fn expect_printed(run: CommandResult, expected: [Text]) {
   printed = run.stdout.lines().map(line => line.words().list().join(" "))
   expect printed.join("\n") == expected.join("\n")
   expect run.exit_code == 0 and run.stderr == ""
+}
+
+// Compares all that's printed, to the last space.
+fn expect_session(crew_file: Str, input: Str, printed: Str) {
+  on_set(() => {
+    write_file("day", crew_file)
+    expect run_command("day", input: input) == CommandResult { stdout: "{printed}\n" }
+  })
+}
+
+test "a plan shows who is forced, and how far the day has to move" with scenarios {
+  crew_file = """
+    first call: 07:00
+    grace: 5m
+    Camera: rest 11h, walk 20m, precall 30m
+      Ana Ruiz
+      Ben Okafor
+    Hair: rest 10h, walk 15m, precall 1h30m
+      Mia Cole
+    Sound: rest 10h, walk 10m
+      Priya Nair
+    """
+  input = """
+    plan 07:00
+    ana 19:35
+    ben 19:16 walk
+    mia 21:00
+    plan
+    plan 08:30
+    priya 22:35
+    """
+  printed = """
+    Camera (rest 11h, walk 20m, precall 30m)
+      Ana Ruiz    not out
+      Ben Okafor  not out
+    Hair (rest 10h, walk 15m, precall 1h30m)
+      Mia Cole  not out
+    Sound (rest 10h, walk 10m)
+      Priya Nair  not out
+    Whole crew: nobody is out yet.
+    Type a name or a department and its out time, or help.
+      Camera: out by 19:35, or 19:15 walking
+      Hair: out by 19:35, or 19:20 walking
+      Sound: out by 21:05, or 20:55 walking
+    Whole crew: nobody is out yet.
+    Plan 07:00 tomorrow: 0 forced, 0 pushed.
+      Ana Ruiz  out 19:35  counts as 19:30  call 06:30 tomorrow
+        due 06:30 tomorrow
+    Whole crew: earliest call 06:30 tomorrow so far, with 3 not out.
+    Plan 07:00 tomorrow: 0 forced, 0 pushed. Earliest general call 07:00 tomorrow, set by Ana Ruiz.
+      Ben Okafor  out 19:16 + 20m walk  counts as 19:45  call 06:45 tomorrow
+        due 06:30 tomorrow, FORCED by 15m
+    Whole crew: earliest call 06:45 tomorrow so far, with 2 not out.
+    Plan 07:00 tomorrow: 1 forced, 0 pushed. Earliest general call 07:15 tomorrow, set by Ben Okafor.
+      Mia Cole  out 21:00  counts as 21:00  call 07:00 tomorrow
+        due 05:30 tomorrow, FORCED by 1h30m
+    Whole crew: earliest call 07:00 tomorrow so far, with 1 not out.
+    Plan 07:00 tomorrow: 2 forced, 0 pushed. Earliest general call 08:30 tomorrow, set by Mia Cole.
+      Mia Cole: FORCED by 1h30m
+      Ben Okafor: FORCED by 15m
+      Sound: out by 21:05, or 20:55 walking
+    Whole crew: earliest call 07:00 tomorrow so far, with 1 not out.
+    Plan 07:00 tomorrow: 2 forced, 0 pushed. Earliest general call 08:30 tomorrow, set by Mia Cole.
+      Sound: out by 22:35, or 22:25 walking
+    Whole crew: earliest call 07:00 tomorrow so far, with 1 not out.
+    Plan 08:30 tomorrow: 0 forced, 0 pushed. Earliest general call 08:30 tomorrow, set by Mia Cole.
+      Priya Nair  out 22:35  counts as 22:30  call 08:30 tomorrow
+        due 08:30 tomorrow
+    Whole crew: earliest call 08:30 tomorrow. Everyone is out.
+    Plan 08:30 tomorrow: 0 forced, 0 pushed. Earliest general call 08:30 tomorrow, set by Mia Cole and 1 more.
+
+    Camera (rest 11h, walk 20m, precall 30m)
+      Ana Ruiz    out 19:35             counts as 19:30  call 06:30 tomorrow
+        due 08:00 tomorrow
+      Ben Okafor  out 19:16 + 20m walk  counts as 19:45  call 06:45 tomorrow
+        due 08:00 tomorrow
+    Hair (rest 10h, walk 15m, precall 1h30m)
+      Mia Cole  out 21:00  counts as 21:00  call 07:00 tomorrow
+        due 07:00 tomorrow
+    Sound (rest 10h, walk 10m)
+      Priya Nair  out 22:35  counts as 22:30  call 08:30 tomorrow
+        due 08:30 tomorrow
+    Whole crew: earliest call 08:30 tomorrow. Everyone is out.
+    Plan 08:30 tomorrow: 0 forced, 0 pushed. Earliest general call 08:30 tomorrow, set by Mia Cole and 1 more.
+    """
+  expect_session(crew_file, input, printed)
+}
+
+test "a push lasts through new plans, new out times and clear" with scenarios {
+  crew_file = """
+    first call: 07:00
+    grace: 5m
+    Camera: rest 11h, walk 20m, precall 30m
+      Ana Ruiz
+      Ben Okafor
+    Hair: rest 10h, walk 15m, precall 1h30m
+      Mia Cole
+    """
+  input = """
+    plan 07:00
+    push mia
+    mia 21:00
+    camera 20:10
+    push camera
+    plan 08:00
+    clear mia
+    y
+    mia 22:00
+    unpush ben
+    """
+  printed = """
+    Camera (rest 11h, walk 20m, precall 30m)
+      Ana Ruiz    not out
+      Ben Okafor  not out
+    Hair (rest 10h, walk 15m, precall 1h30m)
+      Mia Cole  not out
+    Whole crew: nobody is out yet.
+    Type a name or a department and its out time, or help.
+      Camera: out by 19:35, or 19:15 walking
+      Hair: out by 19:35, or 19:20 walking
+    Whole crew: nobody is out yet.
+    Plan 07:00 tomorrow: 0 forced, 0 pushed.
+      Mia Cole  not out
+    Whole crew: nobody is out yet.
+    Plan 07:00 tomorrow: 0 forced, 0 pushed.
+      Mia Cole  out 21:00  counts as 21:00  call 07:00 tomorrow
+        due 07:00 tomorrow, pushed by 1h30m
+    Whole crew: earliest call 07:00 tomorrow so far, with 2 not out.
+    Plan 07:00 tomorrow: 0 forced, 1 pushed.
+      Ana Ruiz    out 20:10  counts as 20:15  call 07:15 tomorrow
+        due 06:30 tomorrow, FORCED by 45m
+      Ben Okafor  out 20:10  counts as 20:15  call 07:15 tomorrow
+        due 06:30 tomorrow, FORCED by 45m
+    Whole crew: earliest call 07:15 tomorrow. Everyone is out.
+    Plan 07:00 tomorrow: 2 forced, 1 pushed. Earliest general call 07:45 tomorrow, set by Ana Ruiz and 1 more.
+      Ana Ruiz    out 20:10  counts as 20:15  call 07:15 tomorrow
+        due 07:15 tomorrow, pushed by 45m
+      Ben Okafor  out 20:10  counts as 20:15  call 07:15 tomorrow
+        due 07:15 tomorrow, pushed by 45m
+    Whole crew: earliest call 07:15 tomorrow. Everyone is out.
+    Plan 07:00 tomorrow: 0 forced, 3 pushed.
+    Whole crew: earliest call 07:15 tomorrow. Everyone is out.
+    Plan 08:00 tomorrow: 0 forced, 1 pushed.
+    Mia Cole is already out at 21:00.
+    Clear this time? [y/n]
+      Mia Cole  not out
+    Whole crew: earliest call 07:15 tomorrow so far, with 1 not out.
+    Plan 08:00 tomorrow: 0 forced, 0 pushed.
+      Mia Cole  out 22:00  counts as 22:00  call 08:00 tomorrow
+        due 08:00 tomorrow, pushed by 1h30m
+    Whole crew: earliest call 08:00 tomorrow. Everyone is out.
+    Plan 08:00 tomorrow: 0 forced, 1 pushed.
+      Ben Okafor  out 20:10  counts as 20:15  call 07:15 tomorrow
+        due 07:30 tomorrow
+    Whole crew: earliest call 08:00 tomorrow. Everyone is out.
+    Plan 08:00 tomorrow: 0 forced, 1 pushed. Earliest general call 07:45 tomorrow, set by Ben Okafor.
+
+    Camera (rest 11h, walk 20m, precall 30m)
+      Ana Ruiz    out 20:10  counts as 20:15  call 07:15 tomorrow
+        due 07:30 tomorrow
+      Ben Okafor  out 20:10  counts as 20:15  call 07:15 tomorrow
+        due 07:30 tomorrow
+    Hair (rest 10h, walk 15m, precall 1h30m)
+      Mia Cole  out 22:00  counts as 22:00  call 08:00 tomorrow
+        due 08:00 tomorrow, pushed by 1h30m
+    Whole crew: earliest call 08:00 tomorrow. Everyone is out.
+    Plan 08:00 tomorrow: 0 forced, 1 pushed. Earliest general call 07:45 tomorrow, set by Ben Okafor.
+    """
+  expect_session(crew_file, input, printed)
+}
+
+test "plan and push wait for a plan that's on the quarter hour" with scenarios {
+  crew_file = """
+    first call: 07:00
+    grace: 5m
+    Sound: rest 10h, walk 10m
+      Priya Nair
+    Planning: rest 10h, walk 0m, precall 0m
+      Jo Plant
+    """
+  input = """
+    plan
+    push priya
+    priya 22:00
+    plan 07:10
+    unpush priya
+    plan 07:00
+    plan 07:50
+    push nobody
+    plan
+    """
+  printed = """
+    Sound (rest 10h, walk 10m)
+      Priya Nair  not out
+    Planning (rest 10h, walk 0m)
+      Jo Plant  not out
+    Whole crew: nobody is out yet.
+    Type a name or a department and its out time, or help.
+    There's no plan yet. Type plan TIME.
+    There's no plan yet. Type plan TIME.
+      Priya Nair  out 22:00  counts as 22:00  call 08:00 tomorrow
+    Whole crew: earliest call 08:00 tomorrow so far, with 1 not out.
+    Nothing entered: the plan has to be on a quarter hour.
+    There's no plan yet. Type plan TIME.
+      Priya Nair: FORCED by 1h
+      Planning: out by 21:05, or 21:05 walking
+    Whole crew: earliest call 08:00 tomorrow so far, with 1 not out.
+    Plan 07:00 tomorrow: 1 forced, 0 pushed. Earliest general call 08:00 tomorrow, set by Priya Nair.
+    Nothing entered: the plan has to be on a quarter hour.
+    Nothing entered: "nobody" isn't on the list. Type NAME TIME, or help.
+      Priya Nair: FORCED by 1h
+      Planning: out by 21:05, or 21:05 walking
+    Whole crew: earliest call 08:00 tomorrow so far, with 1 not out.
+    Plan 07:00 tomorrow: 1 forced, 0 pushed. Earliest general call 08:00 tomorrow, set by Priya Nair.
+
+    Sound (rest 10h, walk 10m)
+      Priya Nair  out 22:00  counts as 22:00  call 08:00 tomorrow
+        due 07:00 tomorrow, FORCED by 1h
+    Planning (rest 10h, walk 0m)
+      Jo Plant  not out
+    Whole crew: earliest call 08:00 tomorrow so far, with 1 not out.
+    Plan 07:00 tomorrow: 1 forced, 0 pushed. Earliest general call 08:00 tomorrow, set by Priya Nair.
+    """
+  expect_session(crew_file, input, printed)
+}
+
+test "a night shoot's out by times are tomorrow" with scenarios {
+  crew_file = """
+    first call: 18:00
+    grace: 0m
+    Grip: rest 10h30m, walk 30m, precall 45m
+      Andy Bell
+      Zed Li
+    Art: rest 10h, walk 0m
+    Sound: rest 10h, walk 10m
+      Priya Nair
+    """
+  input = """
+    plan 17:00
+    andy 05:45
+    zed 05:16 walk
+    priya 07:20
+    plan
+    zed 05:15 walk
+    y
+    """
+  printed = """
+    Grip (rest 10h30m, walk 30m, precall 45m)
+      Andy Bell  not out
+      Zed Li     not out
+    Sound (rest 10h, walk 10m)
+      Priya Nair  not out
+    Whole crew: nobody is out yet.
+    Type a name or a department and its out time, or help.
+      Grip: out by 05:45 tomorrow, or 05:15 tomorrow walking
+      Sound: out by 07:00 tomorrow, or 06:50 tomorrow walking
+    Whole crew: nobody is out yet.
+    Plan 17:00 tomorrow: 0 forced, 0 pushed.
+      Andy Bell  out 05:45 tomorrow  counts as 05:45 tomorrow  call 16:15 tomorrow
+        due 16:15 tomorrow
+    Whole crew: earliest call 16:15 tomorrow so far, with 2 not out.
+    Plan 17:00 tomorrow: 0 forced, 0 pushed. Earliest general call 17:00 tomorrow, set by Andy Bell.
+      Zed Li  out 05:16 tomorrow + 30m walk  counts as 06:00 tomorrow  call 16:30 tomorrow
+        due 16:15 tomorrow, FORCED by 15m
+    Whole crew: earliest call 16:30 tomorrow so far, with 1 not out.
+    Plan 17:00 tomorrow: 1 forced, 0 pushed. Earliest general call 17:15 tomorrow, set by Zed Li.
+      Priya Nair  out 07:20 tomorrow  counts as 07:30 tomorrow  call 17:30 tomorrow
+        due 17:00 tomorrow, FORCED by 30m
+    Whole crew: earliest call 17:30 tomorrow. Everyone is out.
+    Plan 17:00 tomorrow: 2 forced, 0 pushed. Earliest general call 17:30 tomorrow, set by Priya Nair.
+      Priya Nair: FORCED by 30m
+      Zed Li: FORCED by 15m
+    Whole crew: earliest call 17:30 tomorrow. Everyone is out.
+    Plan 17:00 tomorrow: 2 forced, 0 pushed. Earliest general call 17:30 tomorrow, set by Priya Nair.
+    Zed Li is already out at 05:16 tomorrow + 30m walk.
+    Overwrite with 05:15 tomorrow walking? [y/n]
+      Zed Li  out 05:15 tomorrow + 30m walk  counts as 05:45 tomorrow  call 16:15 tomorrow
+        due 16:15 tomorrow
+    Whole crew: earliest call 17:30 tomorrow. Everyone is out.
+    Plan 17:00 tomorrow: 1 forced, 0 pushed. Earliest general call 17:30 tomorrow, set by Priya Nair.
+
+    Grip (rest 10h30m, walk 30m, precall 45m)
+      Andy Bell  out 05:45 tomorrow             counts as 05:45 tomorrow  call 16:15 tomorrow
+        due 16:15 tomorrow
+      Zed Li     out 05:15 tomorrow + 30m walk  counts as 05:45 tomorrow  call 16:15 tomorrow
+        due 16:15 tomorrow
+    Sound (rest 10h, walk 10m)
+      Priya Nair  out 07:20 tomorrow  counts as 07:30 tomorrow  call 17:30 tomorrow
+        due 17:00 tomorrow, FORCED by 30m
+    Whole crew: earliest call 17:30 tomorrow. Everyone is out.
+    Plan 17:00 tomorrow: 1 forced, 0 pushed. Earliest general call 17:30 tomorrow, set by Priya Nair.
+    """
+  expect_session(crew_file, input, printed)
+}
+
+test "an early plan can leave no out time, and have people due today" with scenarios {
+  crew_file = """
+    first call: 07:00
+    grace: 5m
+    Cast: rest 17h, walk 0m, precall 2h
+      Eve Stone
+    Rigging: rest 16h, walk 45m, precall 2h
+      Sam Park
+    Sound: rest 10h, walk 10m
+      Priya Nair
+    """
+  input = """
+    plan 25:30
+    priya 12:00
+    sam 07:35
+    plan 01:30
+    """
+  printed = """
+    Cast (rest 17h, walk 0m, precall 2h)
+      Eve Stone  not out
+    Rigging (rest 16h, walk 45m, precall 2h)
+      Sam Park  not out
+    Sound (rest 10h, walk 10m)
+      Priya Nair  not out
+    Whole crew: nobody is out yet.
+    Type a name or a department and its out time, or help.
+      Cast: forced at any out time
+      Rigging: out by 07:35
+      Sound: out by 15:35, or 15:25 walking
+    Whole crew: nobody is out yet.
+    Plan 01:30 tomorrow: 0 forced, 0 pushed.
+      Priya Nair  out 12:00  counts as 12:00  call 22:00 today
+        due 01:30 tomorrow
+    Whole crew: earliest call 22:00 today so far, with 2 not out.
+    Plan 01:30 tomorrow: 0 forced, 0 pushed. Earliest general call 22:00 today, set by Priya Nair.
+      Sam Park  out 07:35  counts as 07:30  call 23:30 today
+        due 23:30 today
+    Whole crew: earliest call 23:30 today so far, with 1 not out.
+    Plan 01:30 tomorrow: 0 forced, 0 pushed. Earliest general call 01:30 tomorrow, set by Sam Park.
+      Cast: forced at any out time
+    Whole crew: earliest call 23:30 today so far, with 1 not out.
+    Plan 01:30 tomorrow: 0 forced, 0 pushed. Earliest general call 01:30 tomorrow, set by Sam Park.
+
+    Cast (rest 17h, walk 0m, precall 2h)
+      Eve Stone  not out
+    Rigging (rest 16h, walk 45m, precall 2h)
+      Sam Park  out 07:35  counts as 07:30  call 23:30 today
+        due 23:30 today
+    Sound (rest 10h, walk 10m)
+      Priya Nair  out 12:00  counts as 12:00  call 22:00 today
+        due 01:30 tomorrow
+    Whole crew: earliest call 23:30 today so far, with 1 not out.
+    Plan 01:30 tomorrow: 0 forced, 0 pushed. Earliest general call 01:30 tomorrow, set by Sam Park.
+    """
+  expect_session(crew_file, input, printed)
 }

@@ -28,3 +28,13 @@ expect_line ' Person 6 out 18:06 counts as 18:15 call 04:15 tomorrow'
 expect_line 'Whole crew: earliest call 10:00 tomorrow. Everyone is out.'
 expect_line ' Person 2999 out 00:46 tomorrow + 20m walk counts as 01:15 tomorrow call 11:15 tomorrow'
 test "$(tail -n 1 out)" = 'Whole crew: earliest call 11:15 tomorrow. Everyone is out.'
+
+# The same wrap under a plan, with the last department pushed.
+{ echo 'plan 09:45'; echo 'push unit 99'; sed '$d' entries; echo plan; } > planned_entries
+"$PROGRAM" crew < planned_entries > out
+
+expect_line ' Unit 99: out by 23:50, or 23:30 walking'
+expect_line ' due 11:15 tomorrow, pushed by 1h30m'
+expect_line ' Person 351: FORCED by 15m'
+test "$(grep -c ': FORCED by' out)" = 72
+test "$(tail -n 1 out)" = 'Plan 09:45 tomorrow: 72 forced, 30 pushed. Earliest general call 10:00 tomorrow, set by Person 351 and 71 more.'
