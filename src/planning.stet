@@ -1,25 +1,27 @@
 // Checks the out times against tomorrow's general call. It only reads the sheet.
 import ./clock { ClockTime, Plan }
+import ./crew { Person }
 import ./sheet { Row }
 import ./turnaround { OutTime, Terms, Wrap }
 
 // How someone who's out stands under a plan. `forced` has the minutes that they're short by, and
 // `pushed` the minutes that a push makes them later by.
-pub type Standing = rested | forced(Int) | pushed(Int)
+pub type Standing = rested | forced(Size) | pushed(Size)
 
-pub data Due { time: Int, standing: Standing }
+pub data Due { time: Size, standing: Standing }
 
 // Whether a general call would have this person in before their earliest call.
 pub spec fn forces(general_call: Int, row: Row) -> Bool {
   not row.has_push
-    and row.earliest_call() is some(call)
-    and general_call - row.person.terms.precall < call
+    and row.wrap is some(wrap)
+    and general_call - row.person.terms.precall < turnaround.earliest_call(row.person.terms, wrap)
 }
 
 // Returns none for someone who isn't out yet.
 pub fn due(row: Row, plan: Plan) -> Due? {
   claim (result is none) == (row.wrap is none)
-  claim if result is some(found) and row.earliest_call() is some(call) {
+  claim if result is some(found) and row.wrap is some(wrap) {
+    call = turnaround.earliest_call(row.person.terms, wrap)
     planned = plan - row.person.terms.precall
     found.time == (if row.has_push { max(planned, call) } else { planned })
       and match found.standing {
@@ -75,7 +77,11 @@ pub fn earliest_general_call(rows: [Row]) -> Int? {
   }
 
   claim if result is some(call) {
-    any row in rows { forces(call - 1, row) }
+    every earlier: Int {
+      if earlier < call {
+        any row in rows { forces(earlier, row) }
+      }
+    }
   }
 
   rows.filter_map(row => general_call_needed(row)).max()
@@ -110,4 +116,19 @@ pub fn out_by(terms: Terms, is_walking: Bool, plan: Plan, first_call: ClockTime)
   last_release = min(last_effective_out + terms.grace, due_time)
   last = if is_walking { last_release - terms.allowance } else { last_release }
   if last > first_call { last } else { none }
+}
+
+// Entering the out by time doesn't force someone with no push, and entering the next minute does.
+pub proof fn out_by_is_the_last_minute(
+  person: Person,
+  is_walking: Bool,
+  plan: Plan,
+  first_call: ClockTime,
+) {
+  claim if out_by(person.terms, is_walking, plan, first_call) is some(last_out) {
+    in_time = Wrap { out: clock.place_in_day(last_out, first_call), is_walking }
+    late = Wrap { out: clock.place_in_day(last_out + 1, first_call), is_walking }
+    due(Row { person, wrap: in_time }, plan)?.standing is some(:rested)
+      and due(Row { person, wrap: late }, plan)?.standing is some(:forced(_))
+  }
 }

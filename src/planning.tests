@@ -1,5 +1,3 @@
-import ./crew
-
 const camera = Terms { rest: 11 * 60, allowance: 20, grace: 5, precall: 30 }
 const seven_tomorrow = (24 + 7) * 60
 
@@ -35,7 +33,7 @@ test "the forced are listed worst first, and ties keep their order" {
     ("Al", at(19, 51)),
   ]
   rows = outs.map(((name, out)) => {
-    Row { person: crew.Person { name, department: "Camera", terms: camera }, wrap: Wrap { out } }
+    Row { person: Person { name, department: "Camera", terms: camera }, wrap: Wrap { out } }
   })
 
   expect forced(rows, seven_tomorrow).map(person => "{person.name} {person.minutes}")
