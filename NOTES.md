@@ -1,10 +1,10 @@
 # Notes
 
 ## Open questions
-None.
+- Is a line each the right way to show "out by" for people with their own rest? The ticket doesn't mention the report, but leaving at their department's time could force them, against rule 10. So each of them who is still working gets a line of their own, such as `Ana Ruiz: out by 19:05, or 18:45 walking`.
 
 ## Rules that must always hold
-1. Nobody is called back before they've had their department's rest, counted from their effective out time.
+1. Nobody is called back before they've had their rest, which is their own if they have one and otherwise their department's, counted from their effective out time.
 2. Nobody is held later than they need be: a call is on a quarter hour, and no earlier one would do.
 3. The effective out time is the out time, plus the allowance for a walking wrap, rounded up to the quarter hour unless it's within the grace minutes after one.
 4. Staying later never earns an earlier call, even across midnight.
@@ -16,6 +16,7 @@ None.
 10. Someone with no push who leaves at their "out by" time isn't forced, and a minute later they are.
 11. No plan, precall or push changes anyone's out time or earliest call.
 12. Someone with a push is due as planned or at their earliest call, whichever is later, so is never forced.
+13. One person's rest never changes another person's earliest call.
 
 A call in rules 1 to 6 is the earliest call that the desk gives. A plan may have someone due before it, and rule 9 then applies.
 
@@ -32,6 +33,7 @@ A call in rules 1 to 6 is the earliest call that the desk gives. A plan may have
 - Without a terminal, a line that isn't y, yes, n or no drops the entry that was asked about, and is read as the next entry.
 - A terminal that can't edit lines takes answers as a pipe does. So at a question, Enter alone drops the whole entry, Ctrl-C only drops the line, and Ctrl-D ends the wrap.
 - Names ignore case and spacing, but not accents. No two people or departments may share one, and none may have a colon.
+- After a person's last comma, "rest" is a word if a space, a digit or the end of the line follows it. So `Ana, rest12h` gives a rest, as it does for a department, and `Jo, Rest-Smith` is a name. So is all of `Ana, rest 12h, Jr.`.
 - A whole name wins over a longer one that begins with it. A part of a name that fits several enters nothing, and lists them.
 - A whole name that reads like an entry, such as Driver 1900, is taken as the name, so it still needs a time after it, even with `walk`. The one-word commands, such as `done`, win over a name.
 - `plan`, alone or with just a time, wins over any name. With anything else after it, even `walk`, the line is read as a name or an entry.
@@ -41,5 +43,6 @@ A call in rules 1 to 6 is the earliest call that the desk gives. A plan may have
 - The earliest general call may be on any day, or before the plan. It goes by those who are out and have no push, and is left off if there are none.
 - The report lists the forced worst first, with ties in the file's order.
 - "Out by" ignores pushes, and is after today's first call. If it's more than 24 hours after that, it has to be entered with an hour from 24 to 47: with a first call of 07:00, "10:05 tomorrow" is `34:05`.
+- A department's "out by" is for those on the department's rest, and is left off once they're all out. After it comes a line for each of its people who has their own rest and is still working, in the file's order.
 - A department with nobody in it is left off the sheet and the report, but is still a name: typing it marks nobody out, and says so. A crew file with nobody in it is refused.
 - It exits with 2 if the crew file is missing or wrong, and with 1 if the input can't be read. A refused line gets a reply, and doesn't change the exit code.
