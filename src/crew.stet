@@ -4,12 +4,16 @@
 //     grace: 5m
 //
 //     Camera: rest 11h, walk 20m, precall 30m
-//       Ana Ruiz
+//       Ana Ruiz, rest 12h
+//       Ben Okafor
 import unicode
 import ./clock { ClockTime }
 import ./turnaround { Grace, Minutes, Precall, Terms }
 
-pub data Person { name: Text, department: Text, terms: Terms }
+// `terms` are their department's, but with their own rest if they have one.
+pub data Person { name: Text, department: Text, department_rest: Minutes, terms: Terms }
+
+pub fn Person.department_terms(self) -> Terms { Terms { ..@terms, rest: @department_rest } }
 
 // Both lists are in the file's order, so each department's people are together. A department may
 // have nobody in it.
@@ -25,6 +29,8 @@ pub table Problem  | message: Str {
   bad_precall      | "a precall has to be whole quarter hours from 0m to 12h, such as 1h30m"
   no_department    | "this name isn't under a department"
   bad_name         | "a name can't be blank, or have a colon or a control character"
+  bad_rest         | "a person's rest has to be a length, as in \"Ana Ruiz, rest 12h\""
+  short_rest       | "a person's rest can't be shorter than their department's"
   repeated_name    | "a person or a department already has this name"
   nobody           | "the file ends without naming anyone"
 }
@@ -35,17 +41,20 @@ pub data BadCrewFile { line_number: Int, problem: Problem }
 pub fn name_key(name: Str) -> Text { unicode.name_key(unicode.words(name).join(" ")) }
 
 // A name means one person or one department, and each person is in one of those departments, on
-// the same terms as the rest of it.
+// the same terms as the others in it, but for a longer rest of their own.
 pub spec fn is_unambiguous(departments: [Text], people: [Person]) -> Bool {
   every i, one in departments {
     every j, other in departments { i == j or name_key(one) != name_key(other) }
   }
     and every i, one in people {
       departments.has(one.department)
+        and one.terms.rest >= one.department_rest
         and every department in departments { name_key(one.name) != name_key(department) }
         and every j, other in people {
           (i == j or name_key(one.name) != name_key(other.name))
-            and if one.department == other.department { one.terms == other.terms }
+            and if one.department == other.department {
+              one.department_terms() == other.department_terms()
+            }
         }
     }
 }
@@ -87,7 +96,7 @@ type Draft {
 
   claim if @department is some(latest) {
     @departments.has(latest.name) and every person in @people {
-      if person.department == latest.name { person.terms == latest.terms }
+      if person.department == latest.name { person.department_terms() == latest.terms }
     }
   }
 
@@ -141,8 +150,33 @@ fn labeled_length(label: Str, text: Str) -> Minutes? {
 
 fn Draft.add_person(edit self, written: Str) {
   department = @department else fail Problem.no_department
-  name = @reserve_name(written)
-  @people.push(Person { name, department: department.name, terms: department.terms })
+  (name_part, rest_part) = split_rest(written)
+  name = @reserve_name(name_part)
+  department_rest = department.terms.rest
+  rest = if rest_part is some(text) {
+    parse_own_rest(text, department_rest)
+  } else {
+    department_rest
+  }
+
+  terms = Terms { ..department.terms, rest }
+  @people.push(Person { name, department: department.name, department_rest, terms })
+}
+
+// Takes a rest, such as "rest 12h", off the end of a person's line. Other commas stay in the name.
+fn split_rest(line: Str) -> (Str, Text?) {
+  (name, some(after_comma)) = line.cut_last(',') else return (line, none)
+  ending = unicode.words(after_comma).join(" ").lower_ascii()
+  after_label = ending.strip_prefix("rest") else return (line, none)
+
+  // Restrepo is a name, but rest12h is a rest, as it is for a department.
+  if after_label.get(0) is none | some(' ' | '0'..='9') { (name, ending) } else { (line, none) }
+}
+
+fn parse_own_rest(text: Str, department_rest: Minutes) -> Minutes {
+  rest = labeled_length("rest", text) else fail Problem.bad_rest
+  if rest < department_rest { fail Problem.short_rest }
+  rest
 }
 
 // People and departments are typed at the same prompt, so no two of either may share a name.

@@ -12,11 +12,13 @@ test "each person gets their department's terms" {
     Person {
       name: "Ana Ruiz",
       department: "Camera",
+      department_rest: 660,
       terms: Terms { rest: 660, allowance: 20, grace: 5 },
     },
     Person {
       name: "Grip #2",
       department: "Grip",
+      department_rest: 630,
       terms: Terms { rest: 630, allowance: 45, grace: 5 },
     },
   ]
@@ -86,6 +88,86 @@ test "nothing else may follow the walking allowance" {
   expect_refused("{hair},{each("", " 30m", " lunch 30m")}", 3, :bad_department)
 }
 
+fn person_on(line: Str) -> Person { parse("{settings}{camera}  {line}").people[0] }
+
+test "a person's own rest changes only their rest, and nobody else's" {
+  crew = parse("{hair}, precall 1h\n  Al\n  Mia, rest 12h\n  Jo\n{camera}  Ana")
+  terms = Terms { rest: 600, allowance: 15, grace: 5, precall: 60 }
+  expect crew.people.map(person => (person.name, person.department, person.terms)) == [
+    ("Al", "Hair", terms),
+    ("Mia", "Hair", Terms { ..terms, rest: 720 }),
+    ("Jo", "Hair", terms),
+    ("Ana", "Camera", Terms { rest: 660, allowance: 20, grace: 5 }),
+  ]
+  expect crew.people[1].department_terms() == terms
+}
+
+test "a person's rest is read in any case and spacing" {
+  person = person_on(
+    each(
+      "Ana Ruiz, rest 12h30m",
+      "Ana  Ruiz ,REST   12H 30M ",
+      "Ana Ruiz,\tRest\t750m",
+      "Ana Ruiz,rest12h30m",
+      "Ana Ruiz,\u{a0}rest\u{a0}12h30m",
+    )
+  )
+  expect (person.name, person.terms.rest) == ("Ana Ruiz", 750)
+}
+
+test "other commas stay in the name, with a rest or without" {
+  name = each(
+    "Sam Park, Jr.",
+    "Jo, Restrepo",
+    "Jo, Rest-Smith",
+    "Jo, Resté",
+    "Jo, at rest",
+    "Jo,",
+    "Rest 12h",
+    "Jo, rest 12h, Jr.",
+  )
+  (ending, rest) = each(("", 660), (", rest 13h", 780))
+  person = person_on("{name}{ending}")
+  expect (person.name, person.terms.rest) == (name, rest)
+}
+
+test "a person's rest is at least their department's, and an equal one is the same as none" {
+  for minutes in 0..=13 * 60 {
+    line = "Ana, rest {minutes}m"
+    if minutes < 660 {
+      expect_refused("{settings}{camera}  {line}", 4, :short_rest)
+    } else {
+      expect person_on(line).terms.rest == minutes
+    }
+  }
+
+  expect person_on("Ana, rest 11h") == person_on("Ana")
+}
+
+test "a person's rest that's missing or can't be read is refused as one" {
+  length = each("", " 12", "12", " 12:00", " -12h", " 12h30s", " soon", " 12h Jr.", " 99999999h")
+  expect_refused("{settings}{camera}  Ana, rest{length}", 4, :bad_rest)
+}
+
+test "a rest isn't part of the name" {
+  expect_refused(
+    "{settings}{camera}  Ana, rest 12h\n  ana{each("", ", rest 13h")}",
+    5,
+    :repeated_name,
+  )
+  expect_refused("{settings}{camera}  Camera, rest 12h", 4, :repeated_name)
+  expect_refused("{settings}{camera}  , rest 12h", 4, :bad_name)
+  expect_refused("{settings}{camera}  Grip: walk 5m, rest 12h", 4, :bad_name)
+}
+
 test "no text makes the reader panic" (text: Text) {
-  _ = parse(each("", settings, settings + camera, "{hair}, precall") + text) catch _ { return }
+  start = each(
+    "",
+    settings,
+    settings + camera,
+    "{hair}, precall",
+    "{hair}\n  Mia,",
+    "{hair}\n  Mia, rest",
+  )
+  _ = parse(start + text) catch _ { return }
 }

@@ -111,6 +111,22 @@ test "a precall that's off the quarter hour, or over 12h, is refused" with scena
   })
 }
 
+test "a bad rest of a person's own is refused, and so is their name a second time" with scenarios {
+  (people, message) = each(
+    ("Ana Ruiz, rest 10h59m", "line 4: a person's rest can't be shorter than their department's"),
+    (
+      "Ana Ruiz, rest 12",
+      "line 4: a person's rest has to be a length, as in \"Ana Ruiz, rest 12h\"",
+    ),
+    ("Ana Ruiz, rest 12h\n  ana ruiz", "line 5: a person or a department already has this name"),
+  )
+  on_set(() => {
+    write_file("day", "first call: 07:00\ngrace: 5m\nCamera: rest 11h, walk 20m\n  {people}\n")
+    expect run_command("day")
+      == CommandResult { exit_code: 2, stderr: "wrapdesk: crew file, {message}\n" }
+  })
+}
+
 fn screen(app: HostProcess) -> Text {
   var pane = tui.Pane.new(80, 24, 0)
   _ = pane.push(app.terminal_output().bytes)

@@ -33,7 +33,8 @@ test "the forced are listed worst first, and ties keep their order" {
     ("Al", at(19, 51)),
   ]
   rows = outs.map(((name, out)) => {
-    Row { person: Person { name, department: "Camera", terms: camera }, wrap: Wrap { out } }
+    person = Person { name, department: "Camera", department_rest: camera.rest, terms: camera }
+    Row { person, wrap: Wrap { out } }
   })
 
   expect forced(rows, seven_tomorrow).map(person => "{person.name} {person.minutes}")

@@ -10,7 +10,8 @@ pub fn listing(sheet: Sheet) -> Text {
   var text = ""
   for department in sheet.rows.chunks_by(row => row.person.department[..]) {
     person = department[0].person
-    text.add("{person.department} ({terms_text(person.terms)})\n{people(department, sheet.plan)}")
+    text.add("{person.department} ({terms_text(person.department_terms())})\n")
+    text.add(people(department, sheet.plan))
   }
 
   text + whole_crew(sheet)
