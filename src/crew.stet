@@ -13,6 +13,8 @@ import ./turnaround { Grace, Minutes, Precall, Terms }
 // `terms` are their department's, but with their own rest if they have one.
 pub data Person { name: Text, department: Text, department_rest: Minutes, terms: Terms }
 
+pub fn Person.has_own_rest(self) -> Bool { @terms.rest != @department_rest }
+
 pub fn Person.department_terms(self) -> Terms { Terms { ..@terms, rest: @department_rest } }
 
 // Both lists are in the file's order, so each department's people are together. A department may

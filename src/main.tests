@@ -174,6 +174,15 @@ test "Tab completes a surname or a department, or lists the choices" with scenar
   })
 }
 
+test "a name completes without the person's rest" with scenarios {
+  on_set(() => {
+    write_file("day", "{samples.crew_file}\n  Tom Hardin, rest 14h")
+    app = at_terminal("day")
+    press(app, "T", "out> Tom Hardin")
+    press(app, "{ctrl_c}har\t19:00", "out> Tom Hardin 19:00")
+  })
+}
+
 test "on a terminal, only a yes overwrites" with scenarios {
   on_set(() => {
     app = at_terminal()
@@ -646,6 +655,172 @@ test "an early plan can leave no out time, and have people due today" with scena
         due 01:30 tomorrow
     Whole crew: earliest call 23:30 today so far, with 1 not out.
     Plan 01:30 tomorrow: 0 forced, 0 pushed. Earliest general call 01:30 tomorrow, set by Sam Park.
+    """
+  expect_session(crew_file, input, printed)
+}
+
+test "a person's own rest is shown in their row, and gives them a later call" with scenarios {
+  crew_file = """
+    first call: 07:00
+    grace: 5m
+    Camera: rest 11h, walk 20m
+      Ana Ruiz, rest 12h
+      Ben Okafor
+    Sound: rest 10h, walk 10m
+      Priya Nair
+    """
+  input = """
+    camera 19:00
+    ana ruiz 19:16 walk
+    y
+    priya 20:00
+    ben
+    """
+  printed = """
+    Camera (rest 11h, walk 20m)
+      Ana Ruiz (rest 12h)  not out
+      Ben Okafor           not out
+    Sound (rest 10h, walk 10m)
+      Priya Nair  not out
+    Whole crew: nobody is out yet.
+    Type a name or a department and its out time, or help.
+      Ana Ruiz (rest 12h)  out 19:00  counts as 19:00  call 07:00 tomorrow
+      Ben Okafor           out 19:00  counts as 19:00  call 06:00 tomorrow
+    Whole crew: earliest call 07:00 tomorrow so far, with 1 not out.
+    Ana Ruiz is already out at 19:00.
+    Overwrite with 19:16 walking? [y/n]
+      Ana Ruiz (rest 12h)  out 19:16 + 20m walk  counts as 19:45  call 07:45 tomorrow
+    Whole crew: earliest call 07:45 tomorrow so far, with 1 not out.
+      Priya Nair  out 20:00  counts as 20:00  call 06:00 tomorrow
+    Whole crew: earliest call 07:45 tomorrow. Everyone is out.
+      Ben Okafor  out 19:00  counts as 19:00  call 06:00 tomorrow
+    Whole crew: earliest call 07:45 tomorrow. Everyone is out.
+
+    Camera (rest 11h, walk 20m)
+      Ana Ruiz (rest 12h)  out 19:16 + 20m walk  counts as 19:45  call 07:45 tomorrow
+      Ben Okafor           out 19:00             counts as 19:00  call 06:00 tomorrow
+    Sound (rest 10h, walk 10m)
+      Priya Nair  out 20:00  counts as 20:00  call 06:00 tomorrow
+    Whole crew: earliest call 07:45 tomorrow. Everyone is out.
+    """
+  expect_session(crew_file, input, printed)
+}
+
+test "a person's own rest can force them, and their department's push covers them" with scenarios {
+  crew_file = """
+    first call: 07:00
+    grace: 5m
+    Cast: rest 12h, walk 0m, precall 1h
+      Eve Stone
+      Tom Hardin, rest 14h10m
+    Sound: rest 10h, walk 10m
+      Priya Nair
+    """
+  input = """
+    cast 18:05
+    plan 07:00
+    push cast
+    unpush tom
+    priya 21:00
+    plan 09:15
+    """
+  printed = """
+    Cast (rest 12h, walk 0m, precall 1h)
+      Eve Stone                 not out
+      Tom Hardin (rest 14h10m)  not out
+    Sound (rest 10h, walk 10m)
+      Priya Nair  not out
+    Whole crew: nobody is out yet.
+    Type a name or a department and its out time, or help.
+      Eve Stone                 out 18:05  counts as 18:00  call 06:00 tomorrow
+      Tom Hardin (rest 14h10m)  out 18:05  counts as 18:00  call 08:15 tomorrow
+    Whole crew: earliest call 08:15 tomorrow so far, with 1 not out.
+      Tom Hardin: FORCED by 2h15m
+      Sound: out by 21:05, or 20:55 walking
+    Whole crew: earliest call 08:15 tomorrow so far, with 1 not out.
+    Plan 07:00 tomorrow: 1 forced, 0 pushed. Earliest general call 09:15 tomorrow, set by Tom Hardin.
+      Eve Stone                 out 18:05  counts as 18:00  call 06:00 tomorrow
+        due 06:00 tomorrow
+      Tom Hardin (rest 14h10m)  out 18:05  counts as 18:00  call 08:15 tomorrow
+        due 08:15 tomorrow, pushed by 2h15m
+    Whole crew: earliest call 08:15 tomorrow so far, with 1 not out.
+    Plan 07:00 tomorrow: 0 forced, 1 pushed.
+      Tom Hardin (rest 14h10m)  out 18:05  counts as 18:00  call 08:15 tomorrow
+        due 06:00 tomorrow, FORCED by 2h15m
+    Whole crew: earliest call 08:15 tomorrow so far, with 1 not out.
+    Plan 07:00 tomorrow: 1 forced, 0 pushed. Earliest general call 09:15 tomorrow, set by Tom Hardin.
+      Priya Nair  out 21:00  counts as 21:00  call 07:00 tomorrow
+        due 07:00 tomorrow
+    Whole crew: earliest call 08:15 tomorrow. Everyone is out.
+    Plan 07:00 tomorrow: 1 forced, 0 pushed. Earliest general call 09:15 tomorrow, set by Tom Hardin.
+    Whole crew: earliest call 08:15 tomorrow. Everyone is out.
+    Plan 09:15 tomorrow: 0 forced, 0 pushed. Earliest general call 09:15 tomorrow, set by Tom Hardin.
+
+    Cast (rest 12h, walk 0m, precall 1h)
+      Eve Stone                 out 18:05  counts as 18:00  call 06:00 tomorrow
+        due 08:15 tomorrow
+      Tom Hardin (rest 14h10m)  out 18:05  counts as 18:00  call 08:15 tomorrow
+        due 08:15 tomorrow
+    Sound (rest 10h, walk 10m)
+      Priya Nair  out 21:00  counts as 21:00  call 07:00 tomorrow
+        due 09:15 tomorrow
+    Whole crew: earliest call 08:15 tomorrow. Everyone is out.
+    Plan 09:15 tomorrow: 0 forced, 0 pushed. Earliest general call 09:15 tomorrow, set by Tom Hardin.
+    """
+  expect_session(crew_file, input, printed)
+}
+
+test "commas stay in a name, and a rest that equals the department's isn't shown" with scenarios {
+  crew_file = """
+    first call: 18:00
+    grace: 0m
+    Grip: rest 10h, walk 30m
+      Sam Park, Jr.
+      Al Webb, Sr., rest 11h30m
+      Zed Li, rest 10h
+      Jo, Restrepo
+    """
+  input = """
+    grip 04:50 walk
+    Al Webb, Sr.
+    clear grip
+    y
+    al 23:59
+    """
+  printed = """
+    Grip (rest 10h, walk 30m)
+      Sam Park, Jr.               not out
+      Al Webb, Sr. (rest 11h30m)  not out
+      Zed Li                      not out
+      Jo, Restrepo                not out
+    Whole crew: nobody is out yet.
+    Type a name or a department and its out time, or help.
+      Sam Park, Jr.               out 04:50 tomorrow + 30m walk  counts as 05:30 tomorrow  call 15:30 tomorrow
+      Al Webb, Sr. (rest 11h30m)  out 04:50 tomorrow + 30m walk  counts as 05:30 tomorrow  call 17:00 tomorrow
+      Zed Li                      out 04:50 tomorrow + 30m walk  counts as 05:30 tomorrow  call 15:30 tomorrow
+      Jo, Restrepo                out 04:50 tomorrow + 30m walk  counts as 05:30 tomorrow  call 15:30 tomorrow
+    Whole crew: earliest call 17:00 tomorrow. Everyone is out.
+      Al Webb, Sr. (rest 11h30m)  out 04:50 tomorrow + 30m walk  counts as 05:30 tomorrow  call 17:00 tomorrow
+    Whole crew: earliest call 17:00 tomorrow. Everyone is out.
+    Sam Park, Jr. is already out at 04:50 tomorrow + 30m walk.
+    Al Webb, Sr. is already out at 04:50 tomorrow + 30m walk.
+    Zed Li is already out at 04:50 tomorrow + 30m walk.
+    Jo, Restrepo is already out at 04:50 tomorrow + 30m walk.
+    Clear these times? [y/n]
+      Sam Park, Jr.               not out
+      Al Webb, Sr. (rest 11h30m)  not out
+      Zed Li                      not out
+      Jo, Restrepo                not out
+    Whole crew: nobody is out yet.
+      Al Webb, Sr. (rest 11h30m)  out 23:59  counts as 00:00 tomorrow  call 11:30 tomorrow
+    Whole crew: earliest call 11:30 tomorrow so far, with 3 not out.
+
+    Grip (rest 10h, walk 30m)
+      Sam Park, Jr.               not out
+      Al Webb, Sr. (rest 11h30m)  out 23:59  counts as 00:00 tomorrow  call 11:30 tomorrow
+      Zed Li                      not out
+      Jo, Restrepo                not out
+    Whole crew: earliest call 11:30 tomorrow so far, with 3 not out.
     """
   expect_session(crew_file, input, printed)
 }

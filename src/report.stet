@@ -1,6 +1,7 @@
 // The text that the assistant director reads.
 import unicode
 import ./clock { ClockTime, Plan, call_text, length_text, time_text }
+import ./crew { Person }
 import ./planning { Due }
 import ./sheet { Row, Sheet }
 import ./turnaround { Terms, Wrap }
@@ -101,14 +102,19 @@ fn due_text(due: Due) -> Text {
 }
 
 fn cells(row: Row) -> List<Text> {
-  wrap = row.wrap else return [row.person.name, "not out"]
+  wrap = row.wrap else return [name_cell(row.person), "not out"]
   terms = row.person.terms
   [
-    row.person.name,
+    name_cell(row.person),
     "out {wrap_text(terms, wrap)}",
     "counts as {time_text(turnaround.effective_out(terms, wrap))}",
     "call {call_text(turnaround.earliest_call(terms, wrap))}",
   ]
+}
+
+fn name_cell(person: Person) -> Text {
+  if not person.has_own_rest() { return person.name }
+  "{person.name} (rest {length_text(person.terms.rest)})"
 }
 
 fn wrap_text(terms: Terms, wrap: Wrap) -> Text {
