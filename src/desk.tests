@@ -180,6 +180,53 @@ test "an out by that's over 24 hours after the first call can be entered" {
   expect desk.respond("li 34:06") is :say(late) and late.contains("FORCED by 15m")
 }
 
+const own_rests = """
+  first call: 07:00
+  grace: 5m
+  Camera: rest 11h, walk 20m, precall 30m
+    Ana Ruiz, rest 12h
+    Ben Okafor
+    Cy Dunn, rest 11h
+    Di Marsh, rest 24h
+  Cast: rest 12h, walk 0m
+    Tom Hardin, rest 14h10m
+  """
+
+fn Desk.out_by_lines(edit self) -> List<Text> {
+  :say(report) = @respond("plan 07:00") else panic("it should have reported")
+  report.lines().filter_map(line => if line.starts_with("  ") { Text(line.trim()) } else { none })
+}
+
+test "someone with their own rest has their own out by, until they're out" {
+  var desk = Desk.new(samples.crew_in(own_rests))
+  camera = "Camera: out by 19:35, or 19:15 walking"
+  ana = "Ana Ruiz: out by 18:35, or 18:15 walking"
+  di = "Di Marsh: forced at any out time"
+  tom = "Tom Hardin: out by 16:50, or 16:50 walking"
+  expect desk.out_by_lines() == [camera, ana, di, tom]
+
+  for line in ["ben 19:00", "tom 16:00"] { _ = desk.respond(line) }
+  expect desk.out_by_lines() == [camera, ana, di]
+
+  // The department's time would now force everyone who is left in it.
+  _ = desk.respond("cy 19:00")
+  expect desk.out_by_lines() == [ana, di]
+}
+
+test "leaving at their own out by doesn't force someone, and a minute later does" {
+  (entry, ending) = each(
+    ("ana 18:35", "due 06:30 tomorrow"),
+    ("ana 18:36", "FORCED by 15m"),
+    ("ana 18:15 walk", "due 06:30 tomorrow"),
+    ("ana 18:16 walk", "FORCED by 15m"),
+    ("ben 19:35", "due 06:30 tomorrow"),
+    ("ben 19:36", "FORCED by 15m"),
+  )
+  var desk = Desk.new(samples.crew_in(own_rests))
+  _ = desk.respond("plan 07:00")
+  expect desk.respond(entry) is :say(reply) and reply.lines()[1].ends_with(ending)
+}
+
 test "someone can be forced by more than the longest length in a crew file" {
   longest = "Stunts: rest 1000000000m, walk 1000000000m\n  Pip"
   var desk = Desk.new(samples.crew_in("{samples.crew_file}\n{longest}"))

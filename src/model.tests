@@ -75,12 +75,14 @@ fn Department.heading(self) -> Text {
   "rest {length(@rest)}, walk {length(@walk)}{ending}"
 }
 
-// Unless `plan` is none, the session begins with it.
+// `extra_rests` has how much more than their department's rest each person's line gives, if it
+// gives one. Unless `plan` is none, the session begins with it.
 pub data Day {
   first_call: Time,
   grace: GraceMinutes,
   art: Department,
   set: Department,
+  extra_rests: [RestMinutes?; 3],
   plan: PlanTime?,
   steps: List<Step>,
 }
@@ -90,11 +92,16 @@ pub fn Day.crew_file(self) -> Text {
     first call: {face(@first_call.on_clock())}
     grace: {@grace}m
     Art: {@art.written()}
-      Ann Lee
-      Bob Fox
+      {@person_line(0)}
+      {@person_line(1)}
     Set: {@set.written()}
-      Artie Fox
+      {@person_line(2)}
     """
+}
+
+fn Day.person_line(self, person: Int) -> Text {
+  ending = if @extra_rests[person] is none { "" } else { ", rest {@rest_of(person)}m" }
+  "{people[person]}{ending}"
 }
 
 // All that's typed in a session, and each line that it should print, with single spaces.
@@ -239,9 +246,20 @@ fn ModelDesk.report(edit self, plan: Int) {
     unlisted.retain(person => person != worst)
   }
 
-  if @outs[0] is none or @outs[1] is none { @say("Art: {@day.out_by_text(0, plan)}") }
-  if @outs[2] is none { @say("Set: {@day.out_by_text(2, plan)}") }
+  @show_out_by("Art", [0, 1], plan)
+  @show_out_by("Set", [2], plan)
   @show_whole_crew()
+}
+
+fn ModelDesk.show_out_by(edit self, department: Str, members: [Int], plan: Int) {
+  working = members.filter(person => @outs[person] is none)
+  if working.filter(person => not @day.has_longer_rest(person)) is [person, ..] {
+    @say("{department}: {@day.out_by_text(person, plan)}")
+  }
+
+  for person in working {
+    if @day.has_longer_rest(person) { @say("{people[person]}: {@day.out_by_text(person, plan)}") }
+  }
 }
 
 fn ModelDesk.ask(edit self, question: [Text], answer: Answer?) -> Bool? {
@@ -271,10 +289,12 @@ fn ModelDesk.list(edit self) {
 }
 
 fn ModelDesk.show_person(edit self, person: Int) {
-  out = @outs[person] else return @say("{people[person]} not out")
+  var name = people[person]
+  if @day.has_longer_rest(person) { name.add(" (rest {length(@day.rest_of(person))})") }
+  out = @outs[person] else return @say("{name} not out")
   (effective, call) = @day.effective_out_and_call(person, out)
   times = "out {@day.out_text(person, out)} counts as {dated(effective)} call {spoken(call)}"
-  @say("{people[person]} {times}")
+  @say("{name} {times}")
 
   plan = @plan else return
   var due = "due {spoken(@due(person, plan))}"
@@ -346,6 +366,12 @@ fn Day.department_of(self, person: Int) -> Department {
   if person < 2 { @art } else { @set }
 }
 
+fn Day.rest_of(self, person: Int) -> Int {
+  @department_of(person).rest + (@extra_rests[person] else 0)
+}
+
+fn Day.has_longer_rest(self, person: Int) -> Bool { @rest_of(person) > @department_of(person).rest }
+
 // Steps through the day from the first call, until the clock shows the time.
 fn Day.minute_of(self, time: Time) -> Int {
   if time.notation is :next_day { return 1440 + time.on_clock() }
@@ -367,7 +393,7 @@ fn Day.effective_out_and_call(self, person: Int, out: Out) -> (Int, Int) {
   }
 
   var call = 0
-  while call < effective + department.rest or call < left { call += 15 }
+  while call < effective + @rest_of(person) or call < left { call += 15 }
   (effective, call)
 }
 

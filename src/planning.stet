@@ -100,6 +100,25 @@ fn general_call_needed(row: Row) -> Int? {
   if row.has_push { none } else { try row.earliest_call() + row.person.terms.precall }
 }
 
+// Those who share an out by time, under the name that the report gives them.
+pub data Group { name: Text, terms: Terms }
+
+// Groups one department's people who are still working. Its out by time could force someone with
+// their own rest, so each of those is a group of one, after the department.
+pub fn working_groups(department: [Row]) -> List<Group> {
+  working = department.filter(row => row.wrap is none)
+  var groups = working.sorted_by(row => row.person.has_own_rest()).map(row => group_of(row.person))
+  groups.dedup()
+  groups
+}
+
+fn group_of(person: Person) -> Group {
+  Group {
+    name: if person.has_own_rest() { person.name } else { person.department },
+    terms: person.terms,
+  }
+}
+
 // The last out time that doesn't force someone with no push, or none if any would. No out time can
 // be at or before the first call.
 pub fn out_by(terms: Terms, is_walking: Bool, plan: Plan, first_call: ClockTime) -> OutTime? {

@@ -25,7 +25,7 @@ pub fn calls(sheet: Sheet, name: Str) -> Text {
   lines + whole_crew(sheet)
 }
 
-// Who is forced, and when each department that's still working has to be out by.
+// Who is forced, and when those who are still working have to be out by.
 pub fn plan_report(sheet: Sheet, plan: Plan) -> Text {
   var text = ""
   for person in planning.forced(sheet.rows, plan) {
@@ -33,9 +33,8 @@ pub fn plan_report(sheet: Sheet, plan: Plan) -> Text {
   }
 
   for department in sheet.rows.chunks_by(row => row.person.department[..]) {
-    if department.first_where(row => row.wrap is none) is some(row) {
-      out_by = out_by_text(row.person.terms, plan, sheet.first_call)
-      text.add("  {row.person.department}: {out_by}\n")
+    for group in planning.working_groups(department) {
+      text.add("  {group.name}: {out_by_text(group.terms, plan, sheet.first_call)}\n")
     }
   }
 
