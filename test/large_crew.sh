@@ -38,3 +38,15 @@ expect_line ' due 11:15 tomorrow, pushed by 1h30m'
 expect_line ' Person 351: FORCED by 15m'
 test "$(grep -c ': FORCED by' out)" = 72
 test "$(tail -n 1 out)" = 'Plan 09:45 tomorrow: 72 forced, 30 pushed. Earliest general call 10:00 tomorrow, set by Person 351 and 71 more.'
+
+# The same again, with a longer rest for every other person, including each department's first.
+sed '/Person .*[02468]$/s/$/, rest 12h/' crew > rested_crew
+"$PROGRAM" rested_crew < planned_entries > out
+
+expect_line 'Unit 0 (rest 10h, walk 20m)'
+expect_line ' Unit 0: out by 23:50, or 23:30 walking'
+expect_line ' Person 0: out by 21:50, or 21:30 walking'
+test "$(grep -c ': out by' out)" = 1600
+expect_line ' Person 5 out 18:05 counts as 18:00 call 04:00 tomorrow'
+expect_line ' Person 6 (rest 12h) out 18:06 counts as 18:15 call 06:15 tomorrow'
+expect_line 'Whole crew: earliest call 13:15 tomorrow. Everyone is out.'
