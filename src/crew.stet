@@ -103,6 +103,9 @@ type Draft {
   }
 
 fn Draft.add_line(edit self, line: Str) {
+  // No line changes the terms of anyone above it.
+  claim @people.size >= (old @people).size and @people[..(old @people).size] == old @people
+
   content = unicode.trim(line)
   if content.is_empty() or content.starts_with("#") { return }
   if not line.starts_with(content) { return @add_person(content) }
@@ -151,6 +154,21 @@ fn labeled_length(label: Str, text: Str) -> Minutes? {
 }
 
 fn Draft.add_person(edit self, written: Str) {
+  // A person's terms come from their department and their own line alone, and aren't passed on to
+  // the next person.
+  claim @department == old @department
+  claim if succeeds {
+    @department is some(latest)
+      and @people.size == (old @people).size + 1
+      and @people.last() is some(person)
+      and person.department == latest.name
+      and person.department_terms() == latest.terms
+      and match split_rest(written).1 {
+        some(text) => labeled_length("rest", text) == person.terms.rest
+        none => person.terms == latest.terms
+      }
+  }
+
   department = @department else fail Problem.no_department
   (name_part, rest_part) = split_rest(written)
   name = @reserve_name(name_part)

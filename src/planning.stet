@@ -103,9 +103,28 @@ fn general_call_needed(row: Row) -> Int? {
 // Those who share an out by time, under the name that the report gives them.
 pub data Group { name: Text, terms: Terms }
 
+// Whether someone is still working, and the group has their terms, under the name they'd look for.
+spec fn is_working_in(group: Group, row: Row) -> Bool {
+  person = row.person
+  row.wrap is none
+    and group.terms == person.terms
+    and group.name
+      == if person.terms.rest == person.department_rest { person.department } else { person.name }
+}
+
 // Groups one department's people who are still working. Its out by time could force someone with
 // their own rest, so each of those is a group of one, after the department.
 pub fn working_groups(department: [Row]) -> List<Group> {
+  claim every row in department {
+    if row.wrap is none {
+      any group in result { is_working_in(group, row) }
+    }
+  }
+
+  claim every group in result {
+    any row in department { is_working_in(group, row) }
+  }
+
   working = department.filter(row => row.wrap is none)
   var groups = working.sorted_by(row => row.person.has_own_rest()).map(row => group_of(row.person))
   groups.dedup()

@@ -75,6 +75,14 @@ pub proof fn later_out_never_calls_earlier(terms: Terms, sooner: Wrap, later: Wr
   claim earliest_call(terms, sooner) <= earliest_call(terms, later)
 }
 
+// A rest of their own can't cost someone any of their department's, or move their out time.
+pub proof fn longer_rest_never_calls_earlier(terms: Terms, wrap: Wrap, rest: Minutes) {
+  require rest >= terms.rest
+
+  claim effective_out(Terms { ..terms, rest }, wrap) == effective_out(terms, wrap)
+  claim earliest_call(Terms { ..terms, rest }, wrap) >= earliest_call(terms, wrap)
+}
+
 pub proof fn precall_never_moves_a_call(terms: Terms, wrap: Wrap, precall: Precall) {
   claim effective_out(Terms { ..terms, precall }, wrap) == effective_out(terms, wrap)
   claim earliest_call(Terms { ..terms, precall }, wrap) == earliest_call(terms, wrap)
