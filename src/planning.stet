@@ -101,7 +101,7 @@ fn general_call_needed(row: Row) -> Int? {
 }
 
 // Those who share an out by time, under the name that the report gives them.
-pub data Group { name: Text, terms: Terms }
+pub data Group { name: Str, terms: Terms }
 
 // Whether someone is still working, and the group has their terms, under the name they'd look for.
 spec fn is_working_in(group: Group, row: Row) -> Bool {
@@ -125,17 +125,18 @@ pub fn working_groups(department: [Row]) -> List<Group> {
     any row in department { is_working_in(group, row) }
   }
 
-  working = department.filter(row => row.wrap is none)
-  var groups = working.sorted_by(row => row.person.has_own_rest()).map(row => group_of(row.person))
-  groups.dedup()
-  groups
-}
-
-fn group_of(person: Person) -> Group {
-  Group {
-    name: if person.has_own_rest() { person.name } else { person.department },
-    terms: person.terms,
+  var groups = List<Group>(), alone = List<Group>()
+  for row in department {
+    if row.wrap is not none { continue }
+    person = row.person
+    if person.has_own_rest() {
+      alone.push(Group { name: person.name, terms: person.terms })
+    } else {
+      groups.push_unique(Group { name: person.department, terms: person.terms })
+    }
   }
+
+  groups + alone
 }
 
 // The last out time that doesn't force someone with no push, or none if any would. No out time can
