@@ -102,35 +102,44 @@ A line gives a rest when the first word after its last comma is "rest", in any c
 
 ## What's proved, and what's tested
 
+The proofs are about the figures and the sheet. Reading them from text and printing them are only tested, as the last list says.
+
 Proved, for every out time, rest period, allowance and grace:
 - The effective out time is the out time, plus the allowance on a walking wrap, rounded up to the quarter hour, or down to one if it's within the grace after it.
 - A person's call is the first quarter hour that's a full rest after that, and isn't before they leave. So nobody loses more of their real rest than the grace minutes.
-- A later out time never gives an earlier call, and nor does a walking wrap or a longer rest. Clock times keep their order across midnight, for 24 hours from the first call.
+- A later out time never gives an earlier call, and nor does a walking wrap or a longer rest.
+- Clock times keep their order across midnight, for 24 hours from the first call. After that you have to add 24 to the hour, even for an "out by" time. With a first call of 07:00, "10:05 tomorrow" is `34:05`, and `10:05` is today.
 - The whole crew's call is the first one that's legal for everyone who is out.
 
 Proved, for every plan, precall and push:
-- Someone who is out is due at the plan less their precall, or with a push, at their earliest call if that's later. They count as forced just when they're due before their earliest call, and by the difference, so never with a push.
-- The report's list of the forced has all of them and nobody else, worst first.
-- The earliest general call is the first quarter hour that forces nobody, and is set by just those whom a quarter hour less would force.
+- Someone who is out is due at the plan less their precall. If that's before their earliest call, they're forced by the difference. With a push, they're due at their earliest call instead, and aren't forced.
+- The list of the forced has all of them and nobody else, worst first.
+- The earliest general call is the first quarter hour that forces nobody who is out. It's "set by" just those whom a quarter hour less would force.
 - Someone with no push who leaves at their "out by" time isn't forced, and a minute later they are. That time is after the first call, and there's none only if every out time would force them.
-- Everyone who is still working in a department has an "out by" worked out on their own terms, under their name if they have their own rest, and otherwise under the department's. There's none on any other terms.
+- For "out by" times, a department's people who are still working are grouped by their rest. Anyone with their own goes under their own name, and the others under the department's. That each group's time is worked out with its own rest is only tested.
 - No plan, precall or push changes anyone's out time or earliest call.
 
-Proved, for every crew, line and answer:
-- In a crew file that's accepted, no two people or departments share a name, and everyone in a department has the same allowance and precall, and at least its rest. The sheet starts with all of them on it, nobody out, and no plan or push. Looking up a whole name finds just that name, even if it's a department with nobody in it.
-- A person's rest is the one that was read from their own line, or their department's if none was. No other person's line changes their terms, so one person's rest never changes another's earliest call.
-- An entry for a name that has no time yet marks out everyone whom it covers, at the time that was read, and nobody else. If any of them has a time, the desk asks, and changes nothing yet. It asks before clearing a time too.
-- A plan that's on the quarter hour changes only the plan. Once there is one, `push` and `unpush` change only the pushes of those whom the name covers. No other line changes the sheet, and no answer changes the plan or a push.
-- A yes overwrites or clears just the times of the name that was asked about. A no keeps every entered time, and after an entry, marks out the rest of that department. A question that isn't answered changes nothing.
-- The desk is only given a yes if the answer that was read is y or yes, and a no if it's n or no, or if the terminal's prompt reported that answer. An answer settles only the question that it was given to.
-- Each line that's taken as an entry goes to the desk, until `done` or the end of the input, and every reply is printed. Only a line that's read as blank gets no reply. A reply's calls are taken from the sheet as that line or answer leaves it.
+Proved, for every crew file that's accepted:
+- No two people or departments share a name. A whole name finds just that person or department, even one with nobody in it.
+- Everyone in a department has the same allowance and precall, and at least its rest.
+- One person's rest never changes another's earliest call. It's proved that reading a person's line gives them the rest that's found on it, or else their department's, and changes nobody above them. That a rest isn't carried on to the people below is only tested.
+- The sheet starts with everyone who was read from the file, nobody out, and no plan or push.
+
+Proved, for every line and answer:
+- An entry marks out everyone whom its name covers, and nobody else. If any of them already has a time, the desk asks first, and changes nothing yet. It asks before clearing a time too.
+- A yes overwrites or clears just the times of the name that was asked about. A no keeps every entered time, but if a department was being marked out, its other people still are. A question that isn't answered changes nothing.
+- An answer settles only the question that it was given to. Piped in, only y or yes is a yes, and only n or no is a no. On a terminal, the desk takes the line editor's word for which it was.
+- A plan that's on the quarter hour changes only the plan. Once there is one, `push` and `unpush` change only the pushes of those whom the name covers.
+- Nothing else changes the sheet.
+- Each entry that reaches the desk gets a reply, until `done` or the end of the input. The reply is made after any change to the sheet.
 - Nothing in a crew file or a typed line can crash the code that reads it, keeps the sheet or words the reply, short of running out of memory. That doesn't cover the libraries for input, output and line editing.
 
-The proofs stop at the text. These are only tested:
-- Reading a line into a command, a name and a time, and reading the right names and figures from the crew file, including whether a line gives a rest.
+Only tested:
+- Reading everyone in the crew file with the right name and figures, including whether a line gives a rest.
+- Reading a typed line into a command, a name and a time.
 - Which spellings count as the same name, whom a part of a name fits, and completion.
-- The wording of each reply and question, including that each person is shown their own call, due line and "out by" line, and the sheet that's printed at the start and the end.
-- The counts on the "Plan" line, the order of the report's ties and "out by" lines, and that it goes through each department once.
-- Splitting the input into lines, taking a typed yes or no as one, keeping a line that isn't an answer as the next entry, the keys on a terminal, and the exit codes.
+- All that's printed: that each reply, question, report and sheet shows the right people with the right figures. That includes the counts on the "Plan" line, and the order of ties and of "out by" lines.
+- That every line which is typed, pasted or piped in reaches the desk. One kind of paste can lose entries at a question, as REVIEWS.md describes.
+- That a typed yes or no is taken as one, that a piped line which isn't an answer becomes the next entry, the keys on a terminal, and the exit codes.
 
 Besides examples, the tests compare all that a generated session prints with a slow model. Those sessions use people's own rests, `clear`, precalls, plans, pushes, each way of writing a time, parts of names, unanswered questions and stray answers. Generated crews, with empty departments and with names that begin alike or read like times, check who is marked out and when. Other tests type on a simulated terminal, and run a crew of 3,000 through the built program, with a plan and without, and with half of them on their own rest. No rule rests on a check at run time.
