@@ -127,6 +127,16 @@ test "a bad rest of a person's own is refused, and so is their name a second tim
   })
 }
 
+test "a rest that misses the form is refused, and isn't taken as a name" with scenarios {
+  person = each("Ana Ruiz (rest 12h)", "Ana Ruiz, rest 12h, walk 10m", "Ana Ruiz, rest: 12h")
+  message = "a person's rest has to end their line, written as in \"Ana Ruiz, rest 12h\""
+  on_set(() => {
+    write_file("day", "first call: 07:00\ngrace: 5m\nCamera: rest 11h, walk 20m\n  {person}\n")
+    expect run_command("day", input: "ana 19:00\n")
+      == CommandResult { exit_code: 2, stderr: "wrapdesk: crew file, line 4: {message}\n" }
+  })
+}
+
 fn screen(app: HostProcess) -> Text {
   var pane = tui.Pane.new(80, 24, 0)
   _ = pane.push(app.terminal_output().bytes)
@@ -821,6 +831,40 @@ test "commas stay in a name, and a rest that equals the department's isn't shown
       Zed Li                      not out
       Jo, Restrepo                not out
     Whole crew: earliest call 11:30 tomorrow so far, with 3 not out.
+    """
+  expect_session(crew_file, input, printed)
+}
+
+test "a name may have the word rest or a digit" with scenarios {
+  crew_file = """
+    first call: 07:00
+    grace: 5m
+    Camera: rest 11h, walk 20m
+      Jo, Rest-Smith
+      Forrest 2
+      Driver 3, rest 12h
+      # Bo Away (rest 12h)
+    """
+  input = """
+    camera 19:00
+    """
+  printed = """
+    Camera (rest 11h, walk 20m)
+      Jo, Rest-Smith       not out
+      Forrest 2            not out
+      Driver 3 (rest 12h)  not out
+    Whole crew: nobody is out yet.
+    Type a name or a department and its out time, or help.
+      Jo, Rest-Smith       out 19:00  counts as 19:00  call 06:00 tomorrow
+      Forrest 2            out 19:00  counts as 19:00  call 06:00 tomorrow
+      Driver 3 (rest 12h)  out 19:00  counts as 19:00  call 07:00 tomorrow
+    Whole crew: earliest call 07:00 tomorrow. Everyone is out.
+
+    Camera (rest 11h, walk 20m)
+      Jo, Rest-Smith       out 19:00  counts as 19:00  call 06:00 tomorrow
+      Forrest 2            out 19:00  counts as 19:00  call 06:00 tomorrow
+      Driver 3 (rest 12h)  out 19:00  counts as 19:00  call 07:00 tomorrow
+    Whole crew: earliest call 07:00 tomorrow. Everyone is out.
     """
   expect_session(crew_file, input, printed)
 }
