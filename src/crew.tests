@@ -149,6 +149,66 @@ test "a person's rest that's missing or can't be read is refused as one" {
   expect_refused("{settings}{camera}  Ana, rest{length}", 4, :bad_rest)
 }
 
+// The parts of a line that lists someone with 12 hours' rest, as people might write it.
+table Opening | written: Str {
+  comma       | ", "
+  space       | " "
+  bracket     | " ("
+  dash        | "-"
+  semicolon   | "; "
+  remark      | ", needs "
+}
+
+table Link   | written: Str {
+  space      | " "
+  nothing    | ""
+  colon      | ": "
+  equals     | "="
+  underscore | "_"
+  word       | " of "
+}
+
+table Length | written: Str {
+  hours      | "12h"
+  minutes    | "720m"
+  no_unit    | "12"
+  decimal    | "12,0h"
+  clock      | "12:00"
+  wide       | "１２h"
+}
+
+table Ending | written: Str {
+  nothing    | ""
+  bracket    | ")"
+  comma      | ","
+  walk       | ", walk 10m"
+  suffix     | ", Jr."
+  other_rest | ", rest 11h"
+}
+
+test "someone listed with a rest gets it, or the file is refused with the right form" (
+  opening: Opening,
+  link: Link,
+  length: Length,
+  ending: Ending,
+) {
+  word = each("rest", "Rest", "REST")
+  rest = each("{word}{link.written}{length.written}", "{length.written} {word}")
+  person = parse(
+    "{settings}{camera}  Ana{opening.written}{rest}{ending.written}"
+  ).people[0] catch e {
+    expect e.line_number == 4 and e.problem.message.contains("Ana Ruiz, rest 12h")
+    return
+  }
+
+  expect (person.name, person.terms.rest) == ("Ana", 720)
+}
+
+test "rest inside a longer word is part of a name, even beside a digit" {
+  name = each("Forrest 2", "2nd Restrepo", "Resté 2", "Érest 2", "E\u{301}rest 2", "Rest\u{30c} 2")
+  expect person_on(name).name == name
+}
+
 test "a rest isn't part of the name" {
   expect_refused(
     "{settings}{camera}  Ana, rest 12h\n  ana{each("", ", rest 13h")}",
