@@ -17,6 +17,7 @@
 11. No plan, precall or push changes anyone's out time or earliest call.
 12. Someone with a push is due as planned or at their earliest call, whichever is later, so is never forced.
 13. One person's rest never changes another person's earliest call.
+14. Someone listed with a rest gets it, or the file is refused.
 
 A call in rules 1 to 6 is the earliest call that the desk gives. A plan may have someone due before it, and rule 9 then applies.
 
@@ -33,7 +34,8 @@ A call in rules 1 to 6 is the earliest call that the desk gives. A plan may have
 - Without a terminal, a line that isn't y, yes, n or no drops the entry that was asked about, and is read as the next entry.
 - A terminal that can't edit lines takes answers as a pipe does. So at a question, Enter alone drops the whole entry, Ctrl-C only drops the line, and Ctrl-D ends the wrap.
 - Names ignore case and spacing, but not accents. No two people or departments may share one, and none may have a colon.
-- After a person's last comma, "rest" is a word if a space, a digit or the end of the line follows it. So `Ana, rest12h` gives a rest, as it does for a department, and `Jo, Rest-Smith` is a name. So is all of `Ana, rest 12h, Jr.`.
+- After a person's last comma, "rest" is a word if a space, a digit or the end of the line follows it. So `Ana, rest12h` gives a rest, as it does for a department, and `Jo, Rest-Smith` is a name.
+- A department's line that's indented by mistake is refused as a person whose rest misses the form.
 - A whole name wins over a longer one that begins with it. A part of a name that fits several enters nothing, and lists them.
 - A whole name that reads like an entry, such as Driver 1900, is taken as the name, so it still needs a time after it, even with `walk`. The one-word commands, such as `done`, win over a name.
 - `plan`, alone or with just a time, wins over any name. With anything else after it, even `walk`, the line is read as a name or an entry.

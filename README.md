@@ -100,6 +100,8 @@ They keep their department's allowance and precall, and marking it out, clearing
 
 A line gives a rest when the first word after its last comma is "rest", in any case. Other commas stay in the name, as in `Sam Park, Jr., rest 12h`. The file is refused if the length is missing, can't be read or is shorter than the department's. One that equals the department's is the same as none.
 
+So that a rest can't be taken for part of a name, the file is also refused if what's left of the line has both a digit and the word "rest", in any case and with no letter on either side. That covers `Ana Ruiz (rest 12h)`, `Ana Ruiz, rest: 12h` and `Ana Ruiz, rest 12h, walk 10m`, while `Jo, Rest-Smith` and `Forrest 2` are names. It takes both: `Ana Ruiz, 12h` and `Ana Ruiz (rest twelve hours)` are only names, and get the department's rest.
+
 ## What's proved, and what's tested
 
 The proofs are about the figures and the sheet. Reading them from text and printing them are only tested, as the last list says.

@@ -32,6 +32,7 @@ pub table Problem  | message: Str {
   no_department    | "this name isn't under a department"
   bad_name         | "a name can't be blank, or have a colon or a control character"
   bad_rest         | "a person's rest has to be a length, as in \"Ana Ruiz, rest 12h\""
+  rest_in_name     | "a person's rest has to end their line, written as in \"Ana Ruiz, rest 12h\""
   short_rest       | "a person's rest can't be shorter than their department's"
   repeated_name    | "a person or a department already has this name"
   nobody           | "the file ends without naming anyone"
@@ -171,6 +172,7 @@ fn Draft.add_person(edit self, written: Str) {
 
   department = @department else fail Problem.no_department
   (name_part, rest_part) = split_rest(written)
+  if reads_like_rest(name_part) { fail Problem.rest_in_name }
   name = @reserve_name(name_part)
   department_rest = department.terms.rest
   rest = if rest_part is some(text) {
@@ -191,6 +193,12 @@ fn split_rest(line: Str) -> (Str, Text?) {
 
   // Restrepo is a name, but rest12h is a rest, as it is for a department.
   if after_label.get(0) is none | some(' ' | '0'..='9') { (name, ending) } else { (line, none) }
+}
+
+// A name with a digit and the word "rest" is a rest that missed the form, as in "Ana (rest 12h)".
+fn reads_like_rest(name: Str) -> Bool {
+  name.chars.any(c => unicode.is_digit(c))
+    and unicode.split_where(name_key(name), c => not unicode.is_letter(c)).has("rest")
 }
 
 fn parse_own_rest(text: Str, department_rest: Minutes) -> Minutes {

@@ -53,7 +53,8 @@ test "a mistake in the crew is reported with its line" {
   expect_refused("{settings}Grip: rest 10, walk 5m", 3, :bad_department)
   expect_refused("{settings}Grip: walk 5m, rest 10h", 3, :bad_department)
   expect_refused("{settings}: rest 10h, walk 5m", 3, :bad_name)
-  expect_refused("{settings}{camera}  Grip: rest 10h, walk 5m", 4, :bad_name)
+  expect_refused("{settings}{camera}  Grip: rest 10h, walk 5m", 4, :rest_in_name)
+  expect_refused("{settings}{camera}  Grip:", 4, :bad_name)
   expect_refused("{settings}{camera}  Ana\u{1b}[2J", 4, :bad_name)
   expect_refused("{settings}{camera}  Zoë Li\n  ZOE\u{308}  li", 5, :repeated_name)
   expect_refused("{settings}{camera}  camera", 4, :repeated_name)
@@ -123,8 +124,8 @@ test "other commas stay in the name, with a rest or without" {
     "Jo, Resté",
     "Jo, at rest",
     "Jo,",
-    "Rest 12h",
-    "Jo, rest 12h, Jr.",
+    "Rest",
+    "Jo, 12h",
   )
   (ending, rest) = each(("", 660), (", rest 13h", 780))
   person = person_on("{name}{ending}")
@@ -202,6 +203,11 @@ test "someone listed with a rest gets it, or the file is refused with the right 
   }
 
   expect (person.name, person.terms.rest) == ("Ana", 720)
+}
+
+test "a name with a digit and the word rest is refused, with a rest or without" {
+  name = each("Rest 12h", "Jo, rest 12h, Jr.", "Jo Rest-Smith 2")
+  expect_refused("{settings}{camera}  {name}{each("", ", rest 13h")}", 4, :rest_in_name)
 }
 
 test "rest inside a longer word is part of a name, even beside a digit" {
