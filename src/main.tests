@@ -868,3 +868,70 @@ test "a name may have the word rest or a digit" with scenarios {
     """
   expect_session(crew_file, input, printed)
 }
+
+test "a person or a department may be listed by number" with scenarios {
+  crew_file = """
+    first call: 07:00
+    grace: 5m
+    Cast: rest 12h, walk 0m
+      #1 Eve Stone, rest 14h
+      #Bo is away
+      Tom Hardin
+    # Stunts: rest 12h, walk 0m
+    #  Al Webb
+    Grip: rest 10h, walk 30m
+      Andy Bell
+    #2 Camera: rest 12h, walk 20m
+      Ana Ruiz
+    """
+  input = """
+    cast 19:00
+    ana 19:00
+    #1
+    """
+  printed = """
+    Cast (rest 12h, walk 0m)
+      #1 Eve Stone (rest 14h)  not out
+      Tom Hardin               not out
+    Grip (rest 10h, walk 30m)
+      Andy Bell  not out
+    #2 Camera (rest 12h, walk 20m)
+      Ana Ruiz  not out
+    Whole crew: nobody is out yet.
+    Type a name or a department and its out time, or help.
+      #1 Eve Stone (rest 14h)  out 19:00  counts as 19:00  call 09:00 tomorrow
+      Tom Hardin               out 19:00  counts as 19:00  call 07:00 tomorrow
+    Whole crew: earliest call 09:00 tomorrow so far, with 2 not out.
+      Ana Ruiz  out 19:00  counts as 19:00  call 07:00 tomorrow
+    Whole crew: earliest call 09:00 tomorrow so far, with 1 not out.
+      #1 Eve Stone (rest 14h)  out 19:00  counts as 19:00  call 09:00 tomorrow
+    Whole crew: earliest call 09:00 tomorrow so far, with 1 not out.
+
+    Cast (rest 12h, walk 0m)
+      #1 Eve Stone (rest 14h)  out 19:00  counts as 19:00  call 09:00 tomorrow
+      Tom Hardin               out 19:00  counts as 19:00  call 07:00 tomorrow
+    Grip (rest 10h, walk 30m)
+      Andy Bell  not out
+    #2 Camera (rest 12h, walk 20m)
+      Ana Ruiz  out 19:00  counts as 19:00  call 07:00 tomorrow
+    Whole crew: earliest call 09:00 tomorrow so far, with 1 not out.
+    """
+  expect_session(crew_file, input, printed)
+}
+
+test "a person under a commented-out heading doesn't join the department above" with scenarios {
+  crew_file = """
+    first call: 07:00
+    grace: 5m
+    Grip: rest 10h, walk 30m
+      Andy Bell
+    # Camera: rest 12h, walk 20m
+      Ana Ruiz
+    """
+  message = "this name is under a department that's commented out"
+  on_set(() => {
+    write_file("day", crew_file)
+    expect run_command("day", input: "ana 19:00\n")
+      == CommandResult { exit_code: 2, stderr: "wrapdesk: crew file, line 6: {message}\n" }
+  })
+}
