@@ -226,6 +226,62 @@ test "a rest isn't part of the name" {
   expect_refused("{settings}{camera}  Grip: walk 5m, rest 12h", 4, :bad_name)
 }
 
+// Each way to begin a line that leaves it out for the day.
+table Comment | written: Str {
+  spaced      | "# "
+  tight       | "#"
+  doubled     | "##"
+  banner      | "# # #\t"
+  indented    | "  # "
+}
+
+// Comments that aren't a department's line, though some come close.
+table Remark  | written: Str {
+  empty       | "#"
+  note        | "# Note: 2 are on loan"
+  setting     | "# grace: 10m"
+  not_heading | "# Grace: rest 10h, walk 0m"
+  no_name     | "# : rest 10h, walk 0m"
+  no_walk     | "# Camera: rest 12h"
+}
+
+type CrewLine =
+  | heading(is_numbered: Bool, has_precall: Bool, Comment?)
+  | person(is_numbered: Bool)
+  | absent(Comment)
+  | remark(Remark)
+
+test "everyone listed is read under their own heading, or the file is refused" (
+  lines: List<CrewLine>,
+) {
+  var text = "{settings}{camera}  Ana\n", listed: List<(Text, Text, Int)> = [("Ana", "Camera", 660)]
+  var heading: (Text, Int)? = ("Camera", 660)
+  for index, line in lines {
+    match line {
+      :heading(is_numbered, has_precall, comment) => {
+        name = if is_numbered { "#{index} Unit" } else { "Unit {index}" }
+        precall = if has_precall { ", precall 1h" } else { "" }
+        text.add("{comment?.written else ""}{name}: rest {index}m, walk 0m{precall}\n")
+        heading = if comment is none { (name, index) } else { none }
+      }
+      :person(is_numbered) => {
+        name = if is_numbered { "#{index} Jo" } else { "Jo {index}" }
+        if heading is some((department, rest)) {
+          text.add("  {name}\n")
+          listed.push((name, department, rest))
+        } else {
+          expect parse("{text}  {name}\n") fails BadCrewFile { .. }
+        }
+      }
+      :absent(comment) => text.add("{comment.written}Bo, rest 14h\n")
+      :remark(remark) => text.add("{remark.written}\n")
+    }
+  }
+
+  expect parse(text).people.map(person => (person.name, person.department, Int(person.terms.rest)))
+    == listed
+}
+
 test "no text makes the reader panic" (text: Text) {
   start = each(
     "",
