@@ -18,6 +18,7 @@
 12. Someone with a push is due as planned or at their earliest call, whichever is later, so is never forced.
 13. One person's rest never changes another person's earliest call.
 14. Someone listed with a rest gets it, or the file is refused.
+15. Nobody gets the terms of a department above their own heading.
 
 A call in rules 1 to 6 is the earliest call that the desk gives. A plan may have someone due before it, and rule 9 then applies.
 
@@ -36,6 +37,7 @@ A call in rules 1 to 6 is the earliest call that the desk gives. A plan may have
 - Names ignore case and spacing, but not accents. No two people or departments may share one, and none may have a colon.
 - After a person's last comma, "rest" is a word if a space, a digit or the end of the line follows it. So `Ana, rest12h` gives a rest, as it does for a department, and `Jo, Rest-Smith` is a name.
 - A department's line that's indented by mistake is refused as a person whose rest misses the form.
+- A commented-out department's line ends the department above even if it's indented, or repeats a name that's in use.
 - A whole name wins over a longer one that begins with it. A part of a name that fits several enters nothing, and lists them.
 - A whole name that reads like an entry, such as Driver 1900, is taken as the name, so it still needs a time after it, even with `walk`. The one-word commands, such as `done`, win over a name.
 - `plan`, alone or with just a time, wins over any name. With anything else after it, even `walk`, the line is read as a name or an entry.

@@ -69,7 +69,9 @@ A plan is always tomorrow, and on a quarter hour. The report lists the forced, w
     Hair: rest 10h, walk 15m, precall 1h30m
       Mia Cole
 
-An out time at or before `first call` is taken to be after midnight. `grace` is from 0m to 14m. Each department has its rest period and its allowance for a walking wrap, with its people indented below. If it comes in ahead of the general call, its line ends with a precall, in whole quarter hours up to 12h. A line that begins with `#` is a comment.
+An out time at or before `first call` is taken to be after midnight. `grace` is from 0m to 14m. Each department has its rest period and its allowance for a walking wrap, with its people indented below. If it comes in ahead of the general call, its line ends with a precall, in whole quarter hours up to 12h.
+
+A line that begins with `#` is a comment, unless a digit follows at once. `#1 Eve Stone` and `#2 Camera` are names, `#` and all, while `# 1 Eve Stone` is a comment. To leave a department out for the day, comment out its people as well as its line. A comment that would be a valid department's line, without its leading `#` signs and spaces, ends the department above, and a person between it and the next department is refused. One that wouldn't be valid, such as `# Camera` or `# Camera: rest 12h`, ends nothing, so the people below it are in the department above.
 
 The desk doesn't know the date. On the night that the clocks go forward, add an hour to each rest period, including people's own.
 

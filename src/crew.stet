@@ -30,6 +30,7 @@ pub table Problem  | message: Str {
   bad_department   | "expected a department such as \"Camera: rest 10h30m, walk 15m\""
   bad_precall      | "a precall has to be whole quarter hours from 0m to 12h, such as 1h30m"
   no_department    | "this name isn't under a department"
+  commented_out    | "this name is under a department that's commented out"
   bad_name         | "a name can't be blank, or have a colon or a control character"
   bad_rest         | "a person's rest has to be a length, as in \"Ana Ruiz, rest 12h\""
   rest_in_name     | "a person's rest has to end their line, written as in \"Ana Ruiz, rest 12h\""
@@ -82,7 +83,8 @@ pub fn parse(text: Str) -> Crew {
 
 type Department { name: Text, terms: Terms }
 
-// What the lines so far have said. `department` is the latest one, which the next name joins.
+// What the lines so far have said. `department` is the one that the next name joins, which is the
+// latest, unless a commented-out one has followed it.
 type Draft {
   first_call: ClockTime? = none,
   grace: Grace? = none,
@@ -108,10 +110,34 @@ fn Draft.add_line(edit self, line: Str) {
   claim @people.size >= (old @people).size and @people[..(old @people).size] == old @people
 
   content = unicode.trim(line)
-  if content.is_empty() or content.starts_with("#") { return }
-  if not line.starts_with(content) { return @add_person(content) }
+  if content.is_empty() { return }
 
-  (label, some(value)) = content.cut(':') else fail Problem.unknown_line
+  if comment_text(content) is some(comment) {
+    if is_department_line(comment) { @department = none }
+  } else if line.starts_with(content) {
+    @add_setting_or_department(content)
+  } else {
+    @add_person(content)
+  }
+}
+
+// What a comment says after its # signs and spaces. A number, as in "#1 Eve Stone", is no comment.
+fn comment_text(line: Str) -> Str? {
+  after_sign = try line.strip_prefix("#")
+  if after_sign.chars.first() is some(c) and unicode.is_digit(c) { return none }
+  unicode.split_prefix_where(after_sign, c => c == '#' or c.is_space()).1
+}
+
+// Tries the line in a file that has only its settings, so that it neither takes a name nor clashes
+// with one.
+fn is_department_line(line: Str) -> Bool {
+  var trial = Draft { first_call: 0, grace: 0 }
+  trial.add_setting_or_department(line) catch _ { return false }
+  trial.department is not none
+}
+
+fn Draft.add_setting_or_department(edit self, line: Str) {
+  (label, some(value)) = line.cut(':') else fail Problem.unknown_line
   match name_key(label) {
     "first call" => @set_first_call(value.trim())
     "grace" => @set_grace(value.trim())
@@ -170,7 +196,8 @@ fn Draft.add_person(edit self, written: Str) {
       }
   }
 
-  department = @department else fail Problem.no_department
+  if @departments.is_empty() { fail Problem.no_department }
+  department = @department else fail Problem.commented_out
   (name_part, rest_part) = split_rest(written)
   if reads_like_rest(name_part) { fail Problem.rest_in_name }
   name = @reserve_name(name_part)

@@ -226,6 +226,17 @@ test "a rest isn't part of the name" {
   expect_refused("{settings}{camera}  Grip: walk 5m, rest 12h", 4, :bad_name)
 }
 
+test "a commented-out heading ends the department above, even if it has the same name" {
+  old_terms = "# Camera: rest 12h, walk 20m\n"
+  expect_refused("{settings}{camera}{old_terms}  Ana", 5, :commented_out)
+  expect_refused("{settings}{old_terms}  Ana", 4, :no_department)
+  expect parse("{old_terms}{settings}{old_terms}{camera}  Ana").people[0].terms.rest == 660
+}
+
+test "a line that begins with # and a digit has to make sense" {
+  expect_refused("{settings}{camera}#1 on the list", 4, :unknown_line)
+}
+
 // Each way to begin a line that leaves it out for the day.
 table Comment | written: Str {
   spaced      | "# "
