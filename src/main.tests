@@ -257,6 +257,26 @@ test "each line of a paste is an entry" with scenarios {
   })
 }
 
+test "a plain paste loses no entries at a question" with scenarios {
+  // tmux sends a Windows line end as two Enters. An Enter at the question is a no.
+  (keys, ending) = each(
+    ("ana 19:00\rcamera 20:00\r\randy 21:00\rli 21:00\r", ". Everyone is out."),
+    ("ana 19:00\r\rcamera 20:00\r\randy 21:00\r\rli 21:00\r\r", ". Everyone is out."),
+    ("ana 19:00\rcamera 20:00\randy 21:00\rli 21:00\r", " so far, with 1 not out."),
+  )
+  on_set(() => {
+    app = at_terminal()
+    app.type_text("{keys}done\r")
+    expect app.wait_for_exit(1s) == 0
+    expect screen(app).ends_with("""
+      Grip (rest 10h, walk 30m)
+        Andy Bell  out 21:00  counts as 21:00  call 07:00 tomorrow
+        Zoë Li     out 21:00  counts as 21:00  call 07:00 tomorrow
+      Whole crew: earliest call 07:00 tomorrow{ending}
+      """)
+  })
+}
+
 test "a terminal that can't edit lines still takes entries" with scenarios {
   on_set(() => {
     app = start_command("TERM=dumb crew", has_terminal: true)
