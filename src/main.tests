@@ -3,6 +3,7 @@ import extra/tui
 import server/scenarios {
   CommandResult, HostProcess, becomes_true, run_command, start_command, wait_for, write_file,
 }
+import ./desk { Question }
 import ./model
 import ./samples
 
@@ -274,6 +275,66 @@ test "a plain paste loses no entries at a question" with scenarios {
         Zoë Li     out 21:00  counts as 21:00  call 07:00 tomorrow
       Whole crew: earliest call 07:00 tomorrow{ending}
       """)
+  })
+}
+
+// Lines that often raise a question, and what each says if it comes at one.
+table Typed  | written: Str   | is_yes: Bool? {
+  person     | "ana 19:00"    | none
+  department | "camera 20:00" | none
+  clear      | "clear ana"    | none
+  not_quite  | "yes please"   | none
+  y          | "y"            | true
+  yes        | " YES"         | true
+  n          | "N"            | false
+  no         | "no "          | false
+  blank      | ""             | false
+  spaces     | "  "           | false
+}
+
+// What a desk replies to these lines, if each is either the answer to a question or an entry.
+fn replies_to(lines: [Typed]) -> Text {
+  var desk = Desk.new(samples.small_crew()), asked: Question? = none, replies = ""
+  for line in lines {
+    if asked.take() is some(question) {
+      if line.is_yes is some(is_yes) {
+        replies.add("{desk.settle(question, is_yes)}\n")
+        continue
+      }
+
+      replies.add(unanswered)
+    }
+
+    match desk.respond(line.written) {
+      :say(text) => replies.add("{text}\n")
+      :ask(question) => asked = question
+      :silence | :leave => {}
+    }
+  }
+
+  if asked is not none { replies.add(unanswered) }
+  "{replies}\n{report.listing(desk.sheet)}\n"
+}
+
+const unanswered = "Nothing entered: the question wasn't answered.\n"
+
+type TypedLines = List<Typed> where it.size <= 12
+
+test "on a terminal, each line answers a question or gets a reply, however soon it comes" (
+  drawn: TypedLines,
+  is_pasted: Bool,
+) with scenarios {
+  lines = [Typed.person, :department] + drawn
+  on_set(() => {
+    app = at_terminal()
+    for line in lines {
+      app.type_text("{line.written}\r")
+      if not is_pasted { expect app.wait_for_exit(1s) is none }
+    }
+
+    app.type_text("done\r")
+    expect app.wait_for_exit(1s) == 0
+    expect app.stdout() == opening + replies_to(lines)
   })
 }
 
