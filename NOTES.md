@@ -19,6 +19,7 @@
 13. One person's rest never changes another person's earliest call.
 14. Someone listed with a rest gets it, or the file is refused.
 15. Nobody gets the terms of a department above their own heading.
+16. Every entry that's typed, pasted or piped in gets a reply, up to `done`.
 
 A call in rules 1 to 6 is the earliest call that the desk gives. A plan may have someone due before it, and rule 9 then applies.
 
@@ -30,9 +31,9 @@ A call in rules 1 to 6 is the earliest call that the desk gives. A plan may have
 - If the grace would put a call before the person has left, which takes a rest shorter than the grace, the call is the next quarter hour.
 - The whole crew's call covers only those who are out, and says how many aren't.
 - Marking a department out asks once about all who already have a time, even the same one. After a no they keep theirs, and the others are still marked out.
-- On a terminal, Enter alone answers no. Ctrl-C drops the line or the whole entry that's being asked about, and never leaves the desk.
-- A question that comes up in a paste is answered on the keyboard, and not by the paste's next line.
-- Without a terminal, a line that isn't y, yes, n or no drops the entry that was asked about, and is read as the next entry.
+- On a terminal, Ctrl-C drops the line or the whole entry that's being asked about, and never leaves the desk.
+- At a question, a line of spaces is the same as Enter alone, and Tab completes names.
+- An entry that's typed at a bracketed paste's question comes before the rest of the paste. `done` comes after it, for rule 16.
 - A terminal that can't edit lines takes answers as a pipe does. So at a question, Enter alone drops the whole entry, Ctrl-C only drops the line, and Ctrl-D ends the wrap.
 - Names ignore case and spacing, but not accents. No two people or departments may share one, and none may have a colon.
 - After a person's last comma, "rest" is a word if a space, a digit or the end of the line follows it. So `Ana, rest12h` gives a rest, as it does for a department, and `Jo, Rest-Smith` is a name.

@@ -30,6 +30,8 @@ It lists the crew by department, and then takes one entry on each line:
 
 A time is `19:07`, `1907` or `7:07pm`. At the start of a line, a name completes as you type it, and the right arrow accepts it. Tab completes a first name, a surname or a department, and the start of one is enough if it fits only one name. Entries can be piped in too.
 
+At a question, `y`, `yes`, `n` and `no` answer it. On a terminal, Enter alone is a no, however soon it comes. Any other line drops the entry that was asked about: the desk says that the question wasn't answered, and takes the line as the next entry. A bracketed paste, which most terminals send, waits at a question for the keyboard. A plain paste, as from `tmux paste-buffer` without `-p`, can't be told from typing. So a `y` in it is a yes, and a blank line or a Windows line end just after a question is a no.
+
 To record a terminal session, run the desk under `script`:
 
     script -c 'tmp/wrapdesk example-crew.txt' wrap.log
@@ -132,7 +134,7 @@ Proved, for every crew file that's accepted:
 Proved, for every line and answer:
 - An entry marks out everyone whom its name covers, and nobody else. If any of them already has a time, the desk asks first, and changes nothing yet. It asks before clearing a time too.
 - A yes overwrites or clears just the times of the name that was asked about. A no keeps every entered time, but if a department was being marked out, its other people still are. A question that isn't answered changes nothing.
-- An answer settles only the question that it was given to. Piped in, only y or yes is a yes, and only n or no is a no. On a terminal, the desk takes the line editor's word for which it was.
+- An answer settles only the question that it was given to. Only y or yes is a yes, and only n or no is a no, or Enter alone on a terminal. Any other line that's read at a question is kept as an entry.
 - A plan that's on the quarter hour changes only the plan. Once there is one, `push` and `unpush` change only the pushes of those whom the name covers.
 - Nothing else changes the sheet.
 - Each entry that reaches the desk gets a reply, until `done` or the end of the input. The reply is made after any change to the sheet.
@@ -143,7 +145,7 @@ Only tested:
 - Reading a typed line into a command, a name and a time.
 - Which spellings count as the same name, whom a part of a name fits, and completion.
 - All that's printed: that each reply, question, report and sheet shows the right people with the right figures. That includes the counts on the "Plan" line, and the order of ties and of "out by" lines.
-- That every line which is typed, pasted or piped in reaches the desk. One kind of paste can lose entries at a question, as REVIEWS.md describes.
-- That a typed yes or no is taken as one, that a piped line which isn't an answer becomes the next entry, the keys on a terminal, and the exit codes.
+- That every line which is typed, pasted or piped in reaches the desk.
+- That a typed yes or no is taken as one, that a line which isn't an answer comes next, the keys on a terminal, and the exit codes.
 
-Besides examples, the tests compare all that a generated session prints with a slow model. Those sessions use people's own rests, `clear`, precalls, plans, pushes, each way of writing a time, parts of names, unanswered questions and stray answers. Generated crews, with empty departments and with names that begin alike or read like times, check who is marked out and when. Other tests type on a simulated terminal, and run a crew of 3,000 through the built program, with a plan and without, and with half of them on their own rest. No rule rests on a check at run time.
+Besides examples, the tests compare all that a generated session prints with a slow model. Those sessions use people's own rests, `clear`, precalls, plans, pushes, each way of writing a time, parts of names, unanswered questions and stray answers. Generated crews, with empty departments and with names that begin alike or read like times, check who is marked out and when. Other tests type and paste on a simulated terminal, and run a crew of 3,000 through the built program, with a plan and without, and with half of them on their own rest. No rule rests on a check at run time.

@@ -6,6 +6,7 @@ import terminal { NoTerminal, PromptIo }
 import unicode
 import extra/prompt
 import extra/term_ui { Completions }
+import ./command
 import ./desk { Desk }
 
 // `editor` is none without a terminal that can edit lines. `unread` has the lines that have arrived
@@ -33,7 +34,7 @@ fn run<E>(editor: PromptIo?, work: fn(edit Keyboard) fails E | Interrupted) {
 // Returns none at the end of the input.
 pub fn Keyboard.read_line(edit self, desk: Desk) -> Text? {
   while @editor is some(editor) and @unread.is_empty() {
-    match edit_line(editor, desk) {
+    match edit_line(editor, "out> ", suggestions(desk), desk) {
       // A paste may have several.
       :text(text) => for line in text.lines() { @unread.push_back(line) }
       :interrupted => {}  // Ctrl-C only drops the line, since leaving would end the wrap.
@@ -54,40 +55,79 @@ spec fn is_no(line: Str) -> Bool {
   word == "n" or word == "no"
 }
 
-// Returns none if the question wasn't answered. A piped list of entries doesn't expect a question,
-// so a line that isn't an answer is kept as the next entry.
-pub fn Keyboard.confirm(edit self, question: Str) -> Bool? {
-  // It's only a yes if one was typed. On a terminal, Enter alone is a no.
-  claim before prompt.confirm(asked, default) { asked == question and default == false }
+// Returns none if the question wasn't answered. A list of entries that's piped or pasted in doesn't
+// expect a question, so a line that isn't an answer is kept as the next entry.
+pub fn Keyboard.confirm(edit self, question: Str, desk: Desk) -> Bool? {
+  // It's only a yes if one was typed.
   claim if succeeds and result == true {
-    last prompt.confirm returned true
-      or (last Keyboard.read_plain_line returned some(line) and is_yes(line))
+    last Keyboard.ask(_, asked, _) returned some(line) and asked == question and is_yes(line)
   }
 
   // A no has to be given too, since it marks the rest of a department out.
   claim if succeeds and result == false {
-    last prompt.confirm returned false
-      or (last Keyboard.read_plain_line returned some(line) and is_no(line))
+    last Keyboard.ask returned some(line)
+      and (is_no(line) or (@editor is not none and line.trim().is_empty()))
   }
 
-  if @editor is some(editor) { return ask_on_terminal(editor, question) }
+  // No other line is lost.
+  claim if succeeds and result is none {
+    last Keyboard.ask returned none
+      or (last Keyboard.ask returned some(line) and @unread.any(kept => kept == line))
+  }
 
-  Console.print("{question} [y/n]")
-  line = try @read_plain_line()
+  line = try @ask(question, desk)
   match line.trim().lower_ascii() {
     "y" | "yes" => true
     "n" | "no" => false
+    "" if @editor is not none => false
     else => {
-      @unread.push_front(line)
+      @keep(line, desk)
       none
     }
   }
 }
 
+// Puts the question, and returns the next line to arrive, or none at Ctrl-C or Ctrl-D. What's left
+// of a bracketed paste stays unread, so only the keyboard answers a question that it raises.
+fn Keyboard.ask(edit self, question: Str, desk: Desk) -> Text? {
+  claim before prompt.Input.new(label, _) { label.starts_with(question) }
+  claim if succeeds and result is some(line) {
+    (last Keyboard.read_plain_line returned some(plain) and line == plain)
+      or (last prompt.Input.read returned :text(edited) and line == edited.cut('\n').0)
+  }
+
+  editor = @editor else {
+    Console.print("{question} [y/n]")
+    return @read_plain_line()
+  }
+
+  // `prompt.confirm` won't do, since it drops an early Enter and any line that isn't an answer.
+  typed = edit_line(editor, "{question} [y/N] ", [], desk) catch Interrupted(_) { return none }
+  :text(text) = typed else return none
+
+  (first, more) = text.cut('\n')  // A paste may have several lines.
+  for line in reverse (more else "").lines() { @keep(line, desk) }
+  first
+}
+
+// Makes the line the next entry. But `done` goes last, or the rest of a paste would get no reply.
+fn Keyboard.keep(edit self, line: Str, desk: Desk) {
+  if command.parse(line, desk.directory) is :done {
+    @unread.push_back(line)
+  } else {
+    @unread.push_front(line)
+  }
+}
+
 fn Keyboard.read_plain_line(edit self) -> Text? { (try @reader.read_line()).utf8_lossy() }
 
-fn edit_line(editor: PromptIo, desk: Desk) -> prompt.LineResult {
-  var input = prompt.Input.new("out> ", suggestions(desk))
+fn edit_line(
+  editor: PromptIo,
+  label: Str,
+  take suggested: List<Text>,
+  desk: Desk,
+) -> prompt.LineResult {
+  var input = prompt.Input.new(label, suggested)
   input.show_suggestions = true
   with ScreenIo = editor { input.read(complete: typed => completions(desk, typed)) }
 }
@@ -105,11 +145,4 @@ fn suggestions(desk: Desk) -> List<Text> {
 
 fn completions(desk: Desk, typed: Str) -> Completions {
   Completions { start: 0, candidates: desk.directory.completions(typed).map(name => "{name} ") }
-}
-
-// Enter by itself is a no, and Ctrl-C leaves the question unanswered.
-fn ask_on_terminal(editor: PromptIo, question: Str) -> Bool? {
-  with ScreenIo = editor {
-    prompt.confirm(question, false) catch Interrupted(_) { return none }
-  }
 }

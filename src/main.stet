@@ -29,7 +29,7 @@ claim before Desk.respond(_, line) {
 claim before Desk.settle(_, question, is_yes) inside carry_out {
   last Desk.respond returned :ask(asked)
     and asked == question
-    and last Keyboard.confirm(_, text) returned some(answer)
+    and last Keyboard.confirm(_, text, _) returned some(answer)
     and text == question.text
     and answer == is_yes
     and not Desk.settle called
@@ -84,15 +84,15 @@ fn carry_out(line: Str, edit desk: Desk, edit keyboard: Keyboard) -> Next {
 
   // Every question is put, every answer is acted on, and every reply is printed.
   claim after Desk.respond(_, _) returned :ask(_) { Keyboard.confirm called }
-  claim after Keyboard.confirm(_, _) returned some(_) { Desk.settle called }
-  claim after Keyboard.confirm(_, _) returned none { Console.print called }
+  claim after Keyboard.confirm(_, _, _) returned some(_) { Desk.settle called }
+  claim after Keyboard.confirm(_, _, _) returned none { Console.print called }
   claim after Desk.respond(_, _) returned :say(text) { Console.print(text) called }
   claim after Desk.settle(_, _, _) returned text { Console.print(text) called }
 
   match desk.respond(line) {
     :silence => {}
     :say(text) => Console.print(text)
-    :ask(question) => match keyboard.confirm(question.text) {
+    :ask(question) => match keyboard.confirm(question.text, desk) {
       some(is_yes) => Console.print(desk.settle(question, is_yes))
       none => Console.print("Nothing entered: the question wasn't answered.")
     }

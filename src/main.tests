@@ -258,6 +258,43 @@ test "each line of a paste is an entry" with scenarios {
   })
 }
 
+fn bracketed(text: Str) -> Text { "\u{1b}[200~{text}\u{1b}[201~\r" }
+
+test "a bracketed paste's question waits for the keyboard, and the paste goes on" with scenarios {
+  (keys, typed) = each(
+    ("n\rdone\r", Typed.n),
+    ("\rdone\r", Typed.blank),
+    ("yes please\rdone\r", Typed.not_quite),
+    (bracketed("no\ndone"), Typed.no),
+  )
+  on_set(() => {
+    app = at_terminal()
+    press(app, bracketed("ana 19:00\ncamera 20:00\ny"), "Overwrite with 20:00? [y/N]")
+    app.type_text(keys)
+    expect app.wait_for_exit(1s) == 0
+    expect app.stdout() == opening + replies_to([:person, :department, typed, :y])
+  })
+}
+
+test "done at a question doesn't lose the rest of a bracketed paste" with scenarios {
+  on_set(() => {
+    app = at_terminal()
+    press(app, bracketed("ana 19:00\nana 20:00\ngrip 21:00"), "Overwrite with 20:00? [y/N]")
+    app.type_text("done\r")
+    expect app.wait_for_exit(1s) == 0
+    expect app.stdout().contains(unanswered)
+    expect screen(app).ends_with("earliest call 07:00 tomorrow so far, with 1 not out.")
+  })
+}
+
+test "Tab completes a name at a question too" with scenarios {
+  on_set(() => {
+    app = at_terminal()
+    press(app, "ana 19:00\rana 20:00\rgr\t21:00", "Overwrite with 20:00? [y/N] Grip 21:00")
+    press(app, "\r", "07:00 tomorrow so far, with 1 not out.\nout>")
+  })
+}
+
 test "a plain paste loses no entries at a question" with scenarios {
   // tmux sends a Windows line end as two Enters. An Enter at the question is a no.
   (keys, ending) = each(
