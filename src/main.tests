@@ -185,6 +185,30 @@ test "Tab completes a surname or a department, or lists the choices" with scenar
   })
 }
 
+test "a name completes with any apostrophe, and Tab finds what follows a hyphen" with scenarios {
+  on_set(() => {
+    write_file("day", "{samples.crew_file}\n  Sean O’Brien\n  Pat O'Brien\n  Mary Smith-Jones")
+    app = at_terminal("day")
+    press(app, "jon\t19:00", "out> Mary Smith-Jones 19:00")
+    press(app, "{ctrl_c}sean o'\t19:00", "out> Sean O’Brien 19:00")
+    press(app, "{ctrl_c}o‘b\t", "out> o‘b\n     Sean O’Brien   Pat O'Brien")
+  })
+}
+
+test "a name is suggested as it's written, until another apostrophe is typed" with scenarios {
+  (keys, shown) = each(
+    ("Sean", "Sean O’Brien"),
+    ("Sean O'", "Sean O'Brien"),
+    ("sean o‘", "sean o‘brien"),
+    ("pat", "pat o'brien"),
+    ("pat o’", "pat o’brien"),
+  )
+  on_set(() => {
+    write_file("day", "{samples.crew_file}\n  Sean O’Brien\n  Pat O'Brien")
+    press(at_terminal("day"), keys, "out> {shown}")
+  })
+}
+
 test "a name completes without the person's rest" with scenarios {
   on_set(() => {
     write_file("day", "{samples.crew_file}\n  Tom Hardin, rest 14h")
@@ -1052,4 +1076,54 @@ test "a person under a commented-out heading doesn't join the department above" 
     expect run_command("day", input: "ana 19:00\n")
       == CommandResult { exit_code: 2, stderr: "wrapdesk: crew file, line 6: {message}\n" }
   })
+}
+
+test "a surname is shared whatever its apostrophe, and after a hyphen" with scenarios {
+  crew_file = """
+    first call: 07:00
+    grace: 5m
+    Grip: rest 10h, walk 30m
+      Sean O’Brien
+      Pat O'Brien
+      Mary Smith-Jones
+      Tom Jones
+      Li Park-Webb
+    """
+  input = """
+    o'brien 19:00
+    jones 19:00
+    sean o'brien 20:00
+    pat o’b 19:06
+    tom jones 21:00
+    webb 18:00 walk
+    """
+  printed = """
+    Grip (rest 10h, walk 30m)
+      Sean O’Brien      not out
+      Pat O'Brien       not out
+      Mary Smith-Jones  not out
+      Tom Jones         not out
+      Li Park-Webb      not out
+    Whole crew: nobody is out yet.
+    Type a name or a department and its out time, or help.
+    Nothing entered: "o'brien" could be Sean O’Brien or Pat O'Brien.
+    Nothing entered: "jones" could be Mary Smith-Jones or Tom Jones.
+      Sean O’Brien  out 20:00  counts as 20:00  call 06:00 tomorrow
+    Whole crew: earliest call 06:00 tomorrow so far, with 4 not out.
+      Pat O'Brien  out 19:06  counts as 19:15  call 05:15 tomorrow
+    Whole crew: earliest call 06:00 tomorrow so far, with 3 not out.
+      Tom Jones  out 21:00  counts as 21:00  call 07:00 tomorrow
+    Whole crew: earliest call 07:00 tomorrow so far, with 2 not out.
+      Li Park-Webb  out 18:00 + 30m walk  counts as 18:30  call 04:30 tomorrow
+    Whole crew: earliest call 07:00 tomorrow so far, with 1 not out.
+
+    Grip (rest 10h, walk 30m)
+      Sean O’Brien      out 20:00             counts as 20:00  call 06:00 tomorrow
+      Pat O'Brien       out 19:06             counts as 19:15  call 05:15 tomorrow
+      Mary Smith-Jones  not out
+      Tom Jones         out 21:00             counts as 21:00  call 07:00 tomorrow
+      Li Park-Webb      out 18:00 + 30m walk  counts as 18:30  call 04:30 tomorrow
+    Whole crew: earliest call 07:00 tomorrow so far, with 1 not out.
+    """
+  expect_session(crew_file, input, printed)
 }
