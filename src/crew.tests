@@ -57,6 +57,7 @@ test "a mistake in the crew is reported with its line" {
   expect_refused("{settings}{camera}  Grip:", 4, :bad_name)
   expect_refused("{settings}{camera}  Ana\u{1b}[2J", 4, :bad_name)
   expect_refused("{settings}{camera}  Zoë Li\n  ZOE\u{308}  li", 5, :repeated_name)
+  expect_refused("{settings}{camera}  Pat O'Brien\n  Pat O’Brien", 5, :repeated_name)
   expect_refused("{settings}{camera}  camera", 4, :repeated_name)
   expect_refused("{settings}{camera}  Ana\n{camera}", 5, :repeated_name)
 }
