@@ -35,7 +35,8 @@ A call in rules 1 to 6 is the earliest call that the desk gives. A plan may have
 - At a question, a line of spaces is the same as Enter alone, and Tab completes names.
 - An entry that's typed at a bracketed paste's question comes before the rest of the paste. `done` comes after it, for rule 16.
 - A terminal that can't edit lines takes answers as a pipe does. So at a question, Enter alone drops the whole entry, Ctrl-C only drops the line, and Ctrl-D ends the wrap.
-- Names ignore case and spacing, but not accents. No two people or departments may share one, and none may have a colon.
+- Names ignore case, spacing and the kind of apostrophe, but not accents. No two people or departments may share one, and none may have a colon.
+- A suggestion has the kind of apostrophe that's been typed, as it has the case. A typeset or non-breaking hyphen starts a later word too, but isn't the same character as `-`, and a dash starts none.
 - After a person's last comma, "rest" is a word if a space, a digit or the end of the line follows it. So `Ana, rest12h` gives a rest, as it does for a department, and `Jo, Rest-Smith` is a name.
 - A department's line that's indented by mistake is refused as a person whose rest misses the form.
 - A commented-out department's line ends the department above even if it's indented, or repeats a name that's in use.

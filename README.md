@@ -28,7 +28,7 @@ It lists the crew by department, and then takes one entry on each line:
 | `list`, `help` | show the whole crew, or these commands |
 | `done`, or Ctrl-D | print the whole sheet, and leave. Nothing is saved |
 
-A time is `19:07`, `1907` or `7:07pm`. At the start of a line, a name completes as you type it, and the right arrow accepts it. Tab completes a first name, a surname or a department, and the start of one is enough if it fits only one name. Entries can be piped in too.
+A time is `19:07`, `1907` or `7:07pm`. At the start of a line, a name completes as you type it, and the right arrow accepts it. Tab completes a first name, a surname or a department, and the start of one is enough if it fits only one name. What follows a hyphen counts as a later word, so `jones` fits Mary Smith-Jones as well as Tom Jones, and with both in the crew it enters nothing. The apostrophes `'`, `’` and `‘` count as the same, and names are shown as they're written. Entries can be piped in too.
 
 At a question, `y`, `yes`, `n` and `no` answer it. On a terminal, Enter alone is a no, however soon it comes. Any other line drops the entry that was asked about: the desk says that the question wasn't answered, and takes the line as the next entry. A bracketed paste, which most terminals send, waits at a question for the keyboard. A plain paste, as from `tmux paste-buffer` without `-p`, can't be told from typing. So a `y` in it is a yes, and a blank line or a Windows line end just after a question is a no.
 

@@ -41,8 +41,22 @@ pub table Problem  | message: Str {
 
 pub data BadCrewFile { line_number: Int, problem: Problem }
 
-// Two spellings are the same name if they differ only in case or spacing.
-pub fn name_key(name: Str) -> Text { unicode.name_key(unicode.words(name).join(" ")) }
+pub const apostrophes: List<Text> = ["'", "’", "‘"]
+
+// The name with each of its apostrophes written as this one.
+pub fn with_apostrophe(name: Str, apostrophe: Str) -> Text {
+  var spelled = Text(name)
+  for other in apostrophes {
+    if spelled.contains(other) { spelled = spelled.replace(other, apostrophe) }
+  }
+
+  spelled
+}
+
+// Two spellings are the same name if they differ only in case, spacing or the kind of apostrophe.
+pub fn name_key(name: Str) -> Text {
+  unicode.name_key(with_apostrophe(unicode.words(name).join(" "), "'"))
+}
 
 // A name means one person or one department, and each person is in one of those departments, on
 // the same terms as the others in it, but for a longer rest of their own.

@@ -7,6 +7,7 @@ import unicode
 import extra/prompt
 import extra/term_ui { Completions }
 import ./command
+import ./crew
 import ./desk { Desk }
 
 // `editor` is none without a terminal that can edit lines. `unread` has the lines that have arrived
@@ -140,7 +141,19 @@ fn suggestions(desk: Desk) -> List<Text> {
   var names = rows.map(row => row.person.department)
   names.dedup()
   names.append(rows.sorted_by(row => row.wrap is none).map(row => row.person.name))
-  names.map(name => unicode.lower(name)) + names
+  spelled = names.flat_map(name => spellings(name))
+  spelled.map(name => unicode.lower(name)) + spelled
+}
+
+// The editor tells apostrophes apart too. The name as it's written goes last, to be suggested
+// first.
+fn spellings(name: Str) -> List<Text> {
+  if not crew.apostrophes.any(apostrophe => name.contains(apostrophe)) { return [name] }
+
+  var all = crew.apostrophes.map(apostrophe => crew.with_apostrophe(name, apostrophe))
+  all.retain(spelling => spelling != name)
+  all.push(name)
+  all
 }
 
 fn completions(desk: Desk, typed: Str) -> Completions {

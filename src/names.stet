@@ -5,7 +5,7 @@ import ./crew { Crew, is_unambiguous, name_key }
 // it is here too, or an empty Art would be taken for the start of Arthur.
 pub type Directory { names: Map<Text, Text> }
 
-// Whether what's typed is this whole name, in any case and spacing.
+// Whether what's typed is this whole name, in any spelling that has the same key.
 pub spec fn Directory.means(self, typed: Str, name: Str) -> Bool {
   @names.get(name_key(typed)) == name
 }
@@ -25,12 +25,20 @@ pub fn Directory.new(crew: Crew) -> Directory {
 
 pub fn Directory.has(self, whole_name: Str) -> Bool { @names.has(name_key(whole_name)) }
 
+// A later word follows a space or a hyphen, which may be a typeset or a non-breaking one.
+const word_breaks: List<Text> = [" ", "-", "\u{2010}", "\u{2011}"]
+
 // The names that begin with what's typed, or that have a later word, such as a surname, that does.
 pub fn Directory.completions(self, typed: Str) -> List<Text> {
   start = name_key(typed)
-  later_start = " {start}"
+  later_starts = word_breaks.map(word_break => "{word_break}{start}")
   @names.filter_map((key, name) => {
-    if key.starts_with(start) or key.contains(later_start) { name } else { none }
+    if not key.contains(start) { return none }  // One search rules out most names.
+    if key.starts_with(start) or later_starts.any(later => key.contains(later)) {
+      name
+    } else {
+      none
+    }
   })
 }
 
