@@ -1127,3 +1127,56 @@ test "a surname is shared whatever its apostrophe, and after a hyphen" with scen
     """
   expect_session(crew_file, input, printed)
 }
+
+test "push, unpush or clear with only a time marks nobody out" with scenarios {
+  crew_file = """
+    first call: 07:00
+    grace: 5m
+    Grip: rest 10h, walk 30m
+      Pushpa Rao
+    Clearances: rest 10h, walk 0m
+      Al Webb
+    """
+  input = """
+    push 08:00
+    plan 06:00
+    Push 08:00 walk
+    unpush 08:00
+    clear 19:00
+    pushpa 21:00
+    push pushpa
+    """
+  printed = """
+    Grip (rest 10h, walk 30m)
+      Pushpa Rao  not out
+    Clearances (rest 10h, walk 0m)
+      Al Webb  not out
+    Whole crew: nobody is out yet.
+    Type a name or a department and its out time, or help.
+    Nothing entered: push takes a name, not a time.
+      Grip: out by 20:05, or 19:35 walking
+      Clearances: out by 20:05, or 20:05 walking
+    Whole crew: nobody is out yet.
+    Plan 06:00 tomorrow: 0 forced, 0 pushed.
+    Nothing entered: push takes a name, not a time.
+    Nothing entered: unpush takes a name, not a time.
+    Nothing entered: clear takes a name, not a time.
+      Pushpa Rao  out 21:00  counts as 21:00  call 07:00 tomorrow
+        due 06:00 tomorrow, FORCED by 1h
+    Whole crew: earliest call 07:00 tomorrow so far, with 1 not out.
+    Plan 06:00 tomorrow: 1 forced, 0 pushed. Earliest general call 07:00 tomorrow, set by Pushpa Rao.
+      Pushpa Rao  out 21:00  counts as 21:00  call 07:00 tomorrow
+        due 07:00 tomorrow, pushed by 1h
+    Whole crew: earliest call 07:00 tomorrow so far, with 1 not out.
+    Plan 06:00 tomorrow: 0 forced, 1 pushed.
+
+    Grip (rest 10h, walk 30m)
+      Pushpa Rao  out 21:00  counts as 21:00  call 07:00 tomorrow
+        due 07:00 tomorrow, pushed by 1h
+    Clearances (rest 10h, walk 0m)
+      Al Webb  not out
+    Whole crew: earliest call 07:00 tomorrow so far, with 1 not out.
+    Plan 06:00 tomorrow: 0 forced, 1 pushed.
+    """
+  expect_session(crew_file, input, printed)
+}
