@@ -130,6 +130,50 @@ test "only a time that's typed after a whole name marks it out" (first: Word, re
   }
 }
 
+table Verb | written: Str {
+  push     | "Push"
+  unpush   | "Unpush"
+  clear    | "Clear"
+}
+
+// How a name can have a verb in it.
+table Likeness | before: Str | after: Str {
+  whole        | ""          | ""
+  longer       | ""          | "pa Rao"
+  first_word   | ""          | " Pin"
+  surname      | "Jo "       | ""
+  hyphenated   | "Jo Li-"    | "man"
+}
+
+test "a verb and a time only mark out someone whose whole name is that verb" (
+  verb: Verb,
+  likeness: Likeness,
+  is_department: Bool,
+  has_plan: Bool,
+) {
+  name = "{likeness.before}{verb.written}{likeness.after}"
+  (department, person) = if is_department { (name, "Al") } else { ("Office", name) }
+  crew =
+    samples.crew_in("first call: 07:00\ngrace: 5m\n{department}: rest 10h, walk 0m\n  {person}")
+  word = verb.written.lower_ascii()
+  for typed in [word, word.upper_ascii()] {
+    for time in ["20:00", "2000", "8pm", "8:00 PM"] {
+      for walk in ["", "walk", "walking", "W"] {
+        var desk = Desk.new(crew)
+        if has_plan { _ = desk.respond("plan 07:00") }
+        before = desk.sheet
+        reply = desk.respond("{typed} {time} {walk}")
+        if likeness is :whole {
+          expect desk.outs() == [1200]
+        } else {
+          expect desk.sheet == before
+          expect reply == :say("Nothing entered: {word} takes a name, not a time.")
+        }
+      }
+    }
+  }
+}
+
 test "it asks before overwriting a person's time" {
   var desk = new_desk()
   _ = desk.respond("ana 19:07 walk")
