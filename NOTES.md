@@ -44,7 +44,7 @@ A call in rules 1 to 6 is the earliest call that the desk gives. A plan may have
 - A whole name that reads like an entry, such as Driver 1900, is taken as the name, so it still needs a time after it, even with `walk`. The one-word commands, such as `done`, win over a name.
 - `plan`, alone or with just a time, wins over any name. With anything else after it, even `walk`, the line is read as a name or an entry.
 - A plan is always tomorrow, so `01:30` and `25:30` agree. One that's off the quarter hour is refused, and any earlier plan stays.
-- Before there's a plan, `plan` alone, `push` and `unpush` only say so, even if the name isn't on the list.
+- Before there's a plan, `plan` alone, `push` and `unpush` only say so, even if the name isn't on the list. With just a time, `push` and `unpush` say that they take a name instead.
 - A push belongs to each person, so `unpush` can take one person out of a department's push. It lasts through new plans, new out times and `clear`. Someone only counts as pushed if it really makes them later.
 - The earliest general call may be on any day, or before the plan. It goes by those who are out and have no push, and is left off if there are none.
 - The report lists the forced worst first, with ties in the file's order.

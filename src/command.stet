@@ -17,6 +17,10 @@ pub type Command =
   | push(name: Text)
   | unpush(name: Text)
   | show(name: Text)
+  | time_after_verb(Verb)  // A slip, such as "push 08:00" for "plan 08:00".
+
+// The commands that take a name.
+pub type Verb = clear | push | unpush
 
 pub fn parse(line: Str, directory: Directory) -> Command {
   words = unicode.words(line)
@@ -47,13 +51,14 @@ fn parse_verb_and_name(words: [Str]) -> Command? {
   if words.size < 2 { return none }
 
   name = words[1..].join(" ")
-  match words[0].lower_ascii() {
-    "clear" => :clear(name)
-    "push" => :push(name)
-    "unpush" => :unpush(name)
-    else => none
+  match try parse_verb(words[0]) {
+    :clear => :clear(name)
+    :push => :push(name)
+    :unpush => :unpush(name)
   }
 }
+
+fn parse_verb(word: Str) -> Verb? { Verb.from_name(word.lower_ascii()) }
 
 // Reads NAME TIME [am|pm] [walk] from its end, since a name may have any words in it.
 fn parse_entry(words: [Str], directory: Directory) -> Command? {
@@ -61,6 +66,12 @@ fn parse_entry(words: [Str], directory: Directory) -> Command? {
   if directory.has(before_walk.join(" ")) { return none }  // The time was left out.
 
   (name, out) = try split_time(before_walk)
+
+  // A verb isn't taken for the start of a name, or "push 08:00" would mark Pushpa out.
+  if name is [word] and parse_verb(word) is some(verb) and not directory.has(word) {
+    return :time_after_verb(verb)
+  }
+
   :mark_out(name.join(" "), Wrap { out, is_walking: walk is not none })
 }
 

@@ -49,10 +49,16 @@ test "plan with anything else is a name or an entry" {
   expect read("plan b 19:00") == :mark_out("plan b", Wrap { out: 1140 })
 }
 
-test "a verb with no name after it is the start of a name" {
-  verb = each("clear", "push", "unpush")
-  expect read(verb) == :show(verb)
-  expect read("{verb} 19:00") == :mark_out(verb, Wrap { out: 1140 })
+test "a verb alone is the start of a name, but not with a time after it" {
+  verb = each(Verb.all)
+  expect read(verb.name) == :show(verb.name)
+  expect read("{verb.name} 19:00") == :time_after_verb(verb)
+}
+
+test "a verb and a time are read as a whole name, or a verb and one, if there is one" {
+  directory = Directory.new(samples.crew_in("{samples.crew_file}\n  1900\n  Clear 2000"))
+  expect parse("push 1900", directory) == :push("1900")
+  expect parse("clear 2000", directory) == :show("clear 2000")
 }
 
 expect read(" ") == :blank

@@ -108,6 +108,7 @@ pub fn Desk.respond(edit self, line: Str) -> Reply {
     :show(typed) => :say(report.calls(@sheet, @resolve(typed)))
     :clear(typed) => @offer_to_clear(@resolve(typed))
     :mark_out(typed, wrap) => @mark_out(@resolve(typed), wrap)
+    :time_after_verb(verb) => :say("Nothing entered: {verb.name} takes a name, not a time.")
   } catch refusal {
     :say(refusal.message)
   }
