@@ -1,7 +1,8 @@
 # Notes
 
 ## Open questions
-- Is a line each the right way to show "out by" for people with their own rest? The ticket doesn't mention the report, but leaving at their department's time could force them, against rule 10. So each of them who is still working gets a line of their own, such as `Ana Ruiz: out by 19:05, or 18:45 walking`.
+- Should Enter alone be a no on a terminal that can't edit lines (`TERM=dumb`) too? It was settled earlier that such a terminal answers as a pipe does, so that's kept: the desk says that the question wasn't answered, and no later line is lost.
+- Should a commented-out heading with a mistake in it, such as `# Camera: rest 12h`, end the department above? Only a valid line does, so the people below it still join the department above. It can't be told from an ordinary comment, and is the limit of rule 15.
 
 ## Rules that must always hold
 1. Nobody is called back before they've had their rest, which is their own if they have one and otherwise their department's, counted from their effective out time.
@@ -21,7 +22,7 @@
 15. Nobody gets the terms of a department above their own heading.
 16. Every entry that's typed, pasted or piped in gets a reply, up to `done`.
 
-A call in rules 1 to 6 is the earliest call that the desk gives. A plan may have someone due before it, and rule 9 then applies.
+A call in rules 1 to 6 is the earliest call that the desk gives. A plan may have someone due before it, and rule 9 then applies. README.md says what counts as a rest and as a heading, for rules 14 and 15.
 
 ## Other rules that a user would notice
 - "Today" is the shooting day, even when an entry is made after midnight.

@@ -143,11 +143,11 @@ Proved, for every line and answer:
 - Nothing in a crew file or a typed line can crash the code that reads it, keeps the sheet or words the reply, short of running out of memory. That doesn't cover the libraries for input, output and line editing.
 
 Only tested:
-- Reading everyone in the crew file with the right name and figures, including whether a line gives a rest.
-- Reading a typed line into a command, a name and a time.
+- Reading everyone in the crew file with the right name and figures, including whether a line gives a rest, has one that misses the form, is a comment or ends a department.
+- Reading a typed line into a command, a name and a time, including that `push 08:00` is no entry.
 - Which spellings count as the same name, whom a part of a name fits, and completion.
 - All that's printed: that each reply, question, report and sheet shows the right people with the right figures. That includes the counts on the "Plan" line, and the order of ties and of "out by" lines.
 - That every line which is typed, pasted or piped in reaches the desk.
 - That a typed yes or no is taken as one, that a line which isn't an answer comes next, the keys on a terminal, and the exit codes.
 
-Besides examples, the tests compare all that a generated session prints with a slow model. Those sessions use people's own rests, `clear`, precalls, plans, pushes, each way of writing a time, parts of names, unanswered questions and stray answers. Generated crews, with empty departments and with names that begin alike or read like times, check who is marked out and when. Other tests type and paste on a simulated terminal, and run a crew of 3,000 through the built program, with a plan and without, and with half of them on their own rest. No rule rests on a check at run time.
+Besides examples, the tests compare all that a generated session prints with a slow model. Those sessions use people's own rests, `clear`, precalls, plans, pushes, each way of writing a time, parts of names, unanswered questions and stray answers. Generated crews, with empty departments and with names that begin alike or read like times, check who is marked out and when. Generated crew files try the ways to write a rest, to number a name and to comment a line out, and surnames with apostrophes and hyphens. Other tests type and paste generated lines on a simulated terminal, and run a crew of 3,000 through the built program, with a plan and without, and with half of them on their own rest. No rule rests on a check at run time.

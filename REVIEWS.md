@@ -1,5 +1,7 @@
 # Reviews
 
+Each review describes the desk at the commit that it names. The paste bug and questions 1, 2, 6, 7 and 8 below have since been fixed, and the other questions are settled as built.
+
 ## 2027-01-07, at 7693f7f
 I found one bug, which takes an unusual way of pasting. I found no wrong call, due time or "out by" time.
 
