@@ -32,7 +32,7 @@ A time is `19:07`, `1907` or `7:07pm`. At the start of a line, a name completes 
 
 `push`, `unpush` or `clear` with only a time after it, walking or not, changes nothing, and the desk says that it takes a name. So `push 08:00` doesn't mark Pushpa out. A whole name still comes first: it does mark out someone who is called just Push. Other commands have no such rule, so `list 19:00` marks out a Lister, and `plan 19:00 walk` a Planning department.
 
-At a question, `y`, `yes`, `n` and `no` answer it. On a terminal, Enter alone is a no, however soon it comes. Any other line drops the entry that was asked about: the desk says that the question wasn't answered, and takes the line as the next entry. A bracketed paste, which most terminals send, waits at a question for the keyboard. A plain paste, as from `tmux paste-buffer` without `-p`, can't be told from typing. So a `y` in it is a yes, and a blank line or a Windows line end just after a question is a no.
+At a question, `y`, `yes`, `n` and `no` answer it. On a terminal, Enter alone is a no, however soon it comes. Any other line drops the entry that was asked about: the desk says that the question wasn't answered, and takes the line as the next entry. A bracketed paste, which most terminals send, waits at a question for the keyboard. A plain paste, as from `tmux paste-buffer` without `-p`, can't be told from typing. So a `y` in it is a yes, and a blank line or a Windows line end just after a question is a no. A terminal that can't edit lines, as with `TERM=dumb`, takes answers as a pipe does, where Enter alone isn't one.
 
 To record a terminal session, run the desk under `script`:
 
