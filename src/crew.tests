@@ -1,4 +1,5 @@
-const settings = "first call: 07:00\ngrace: 5m\n"
+import ./samples { settings }
+
 const camera = "Camera: rest 11h, walk 20m\n"
 
 test "each person gets their department's terms" {

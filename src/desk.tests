@@ -1,8 +1,7 @@
-import ./samples
+import ./samples { outs, settings }
 import ./turnaround { OutTime }
 
 fn new_desk() -> Desk { Desk.new(samples.small_crew()) }
-fn Desk.outs(self) -> List<Int?> { @sheet.rows.map(row => row.wrap?.out) }
 
 fn Desk.question_for(edit self, line: Str) -> Question {
   :ask(question) = @respond(line) else panic("it should have asked")
@@ -26,13 +25,13 @@ test "a name that's unknown or unclear enters nothing" {
     == :say("Nothing entered: \"ana 19:77\" isn't on the list. Type NAME TIME, or help.")
   expect desk.respond("\u{1b}c 19:07")
     == :say("Nothing entered: \"\u{fffd}c\" isn't on the list. Type NAME TIME, or help.")
-  expect desk.outs() == [none, none, none, none]
+  expect outs(desk.sheet) == [none, none, none, none]
 }
 
 test "a department with nobody in it isn't taken for the start of someone's name" {
   var desk = Desk.new(samples.crew_in("{samples.crew_file}\n  Arthur\nArt: rest 10h, walk 0m"))
   reply = desk.respond("art 19:00")
-  expect desk.outs() == [none, none, none, none, none]
+  expect outs(desk.sheet) == [none, none, none, none, none]
   expect reply == :say("Art has nobody in it.\nWhole crew: nobody is out yet.")
 }
 
@@ -57,7 +56,7 @@ fn Roster.members_of(self, department: Department) -> List<Text> {
 }
 
 fn Roster.crew_file(self) -> Text {
-  var text = "first call: 07:00\ngrace: 5m\nOffice: rest 10h, walk 0m\n  Pip\n"
+  var text = "{settings}Office: rest 10h, walk 0m\n  Pip\n"
   for department in Department.all {
     text.add("{department.written}: rest 10h, walk 0m\n")
     for member in @members_of(department) { text.add("  {member}\n") }
@@ -117,7 +116,7 @@ table Word    | written: Str {
 
 test "only a time that's typed after a whole name marks it out" (first: Word, rest: List<Word>) {
   name = ([first] + rest.first_items(3)).map(word => word.written).join(" ")
-  crew = samples.crew_in("first call: 07:00\ngrace: 5m\nOffice: rest 10h, walk 0m\n  {name}")
+  crew = samples.crew_in("{settings}Office: rest 10h, walk 0m\n  {name}")
   times: List<(Str, OutTime?)> = [("", none), ("21:30", 1290), ("9:30 pm", 1290)]
   for (time, out) in times {
     for walk in ["", "walk", "walking", "w"] {
@@ -153,8 +152,7 @@ test "a verb and a time only mark out someone whose whole name is that verb" (
 ) {
   name = "{likeness.before}{verb.written}{likeness.after}"
   (department, person) = if is_department { (name, "Al") } else { ("Office", name) }
-  crew =
-    samples.crew_in("first call: 07:00\ngrace: 5m\n{department}: rest 10h, walk 0m\n  {person}")
+  crew = samples.crew_in("{settings}{department}: rest 10h, walk 0m\n  {person}")
   word = verb.written.lower_ascii()
   for typed in [word, word.upper_ascii()] {
     for time in ["20:00", "2000", "8pm", "8:00 PM"] {
@@ -164,7 +162,7 @@ test "a verb and a time only mark out someone whose whole name is that verb" (
         before = desk.sheet
         reply = desk.respond("{typed} {time} {walk}")
         if likeness is :whole {
-          expect desk.outs() == [1200]
+          expect outs(desk.sheet) == [1200]
         } else {
           expect desk.sheet == before
           expect reply == :say("Nothing entered: {word} takes a name, not a time.")
@@ -183,7 +181,7 @@ test "it asks before overwriting a person's time" {
 
   is_yes = each(false, true)
   _ = desk.settle(question, is_yes)
-  expect desk.outs() == [if is_yes { 1470 } else { 1147 }, none, none, none]
+  expect outs(desk.sheet) == [if is_yes { 1470 } else { 1147 }, none, none, none]
 }
 
 test "the rest of a department is marked out after a yes or a no" {
@@ -195,11 +193,11 @@ test "the rest of a department is marked out after a yes or a no" {
     The rest of Grip will be marked out either way.
     Overwrite with 20:00 walking?
     """
-  expect desk.outs() == [none, none, 1140, none]
+  expect outs(desk.sheet) == [none, none, 1140, none]
 
   is_yes = each(false, true)
   _ = desk.settle(question, is_yes)
-  expect desk.outs() == [none, none, if is_yes { 1200 } else { 1140 }, 1200]
+  expect outs(desk.sheet) == [none, none, if is_yes { 1200 } else { 1140 }, 1200]
 }
 
 test "a time that was entered by mistake can be cleared, after a yes" {
@@ -212,7 +210,7 @@ test "a time that was entered by mistake can be cleared, after a yes" {
 
   is_yes = each(false, true)
   reply = desk.settle(question, is_yes)
-  expect desk.outs() == [1140, none, if is_yes { none } else { 1380 }, none]
+  expect outs(desk.sheet) == [1140, none, if is_yes { none } else { 1380 }, none]
   expect reply.contains("earliest call {if is_yes { "06:00" } else { "09:00" }} tomorrow")
 }
 
@@ -224,9 +222,7 @@ test "an out by that's over 24 hours after the first call can be entered" {
   expect desk.respond("li 34:06") is :say(late) and late.contains("FORCED by 15m")
 }
 
-const own_rests = """
-  first call: 07:00
-  grace: 5m
+const own_rests = settings + """
   Camera: rest 11h, walk 20m, precall 30m
     Ana Ruiz, rest 12h
     Ben Okafor

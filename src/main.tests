@@ -5,7 +5,7 @@ import server/scenarios {
 }
 import ./desk { Question }
 import ./model
-import ./samples
+import ./samples { settings }
 
 const opening_list = """
   Camera (rest 11h, walk 20m)
@@ -106,7 +106,7 @@ test "a precall that's off the quarter hour, or over 12h, is refused" with scena
   hair = "Hair: rest 10h, walk 15m, precall {each("20m", "12h15m")}"
   message = "a precall has to be whole quarter hours from 0m to 12h, such as 1h30m"
   on_set(() => {
-    write_file("hair", "first call: 07:00\ngrace: 5m\n{hair}\n  Mia Cole\n")
+    write_file("hair", "{settings}{hair}\n  Mia Cole\n")
     expect run_command("hair")
       == CommandResult { exit_code: 2, stderr: "wrapdesk: crew file, line 3: {message}\n" }
   })
@@ -122,7 +122,7 @@ test "a bad rest of a person's own is refused, and so is their name a second tim
     ("Ana Ruiz, rest 12h\n  ana ruiz", "line 5: a person or a department already has this name"),
   )
   on_set(() => {
-    write_file("day", "first call: 07:00\ngrace: 5m\nCamera: rest 11h, walk 20m\n  {people}\n")
+    write_file("day", "{settings}Camera: rest 11h, walk 20m\n  {people}\n")
     expect run_command("day")
       == CommandResult { exit_code: 2, stderr: "wrapdesk: crew file, {message}\n" }
   })
@@ -132,7 +132,7 @@ test "a rest that misses the form is refused, and isn't taken as a name" with sc
   person = each("Ana Ruiz (rest 12h)", "Ana Ruiz, rest 12h, walk 10m", "Ana Ruiz, rest: 12h")
   message = "a person's rest has to end their line, written as in \"Ana Ruiz, rest 12h\""
   on_set(() => {
-    write_file("day", "first call: 07:00\ngrace: 5m\nCamera: rest 11h, walk 20m\n  {person}\n")
+    write_file("day", "{settings}Camera: rest 11h, walk 20m\n  {person}\n")
     expect run_command("day", input: "ana 19:00\n")
       == CommandResult { exit_code: 2, stderr: "wrapdesk: crew file, line 4: {message}\n" }
   })
@@ -470,9 +470,7 @@ fn expect_session(crew_file: Str, input: Str, printed: Str) {
 }
 
 test "a plan shows who is forced, and how far the day has to move" with scenarios {
-  crew_file = """
-    first call: 07:00
-    grace: 5m
+  crew_file = settings + """
     Camera: rest 11h, walk 20m, precall 30m
       Ana Ruiz
       Ben Okafor
@@ -548,9 +546,7 @@ test "a plan shows who is forced, and how far the day has to move" with scenario
 }
 
 test "a push lasts through new plans, new out times and clear" with scenarios {
-  crew_file = """
-    first call: 07:00
-    grace: 5m
+  crew_file = settings + """
     Camera: rest 11h, walk 20m, precall 30m
       Ana Ruiz
       Ben Okafor
@@ -631,9 +627,7 @@ test "a push lasts through new plans, new out times and clear" with scenarios {
 }
 
 test "plan and push wait for a plan that's on the quarter hour" with scenarios {
-  crew_file = """
-    first call: 07:00
-    grace: 5m
+  crew_file = settings + """
     Sound: rest 10h, walk 10m
       Priya Nair
     Planning: rest 10h, walk 0m, precall 0m
@@ -755,9 +749,7 @@ test "a night shoot's out by times are tomorrow" with scenarios {
 }
 
 test "an early plan can leave no out time, and have people due today" with scenarios {
-  crew_file = """
-    first call: 07:00
-    grace: 5m
+  crew_file = settings + """
     Cast: rest 17h, walk 0m, precall 2h
       Eve Stone
     Rigging: rest 16h, walk 45m, precall 2h
@@ -812,9 +804,7 @@ test "an early plan can leave no out time, and have people due today" with scena
 }
 
 test "a person's own rest is shown in their row, and gives them a later call" with scenarios {
-  crew_file = """
-    first call: 07:00
-    grace: 5m
+  crew_file = settings + """
     Camera: rest 11h, walk 20m
       Ana Ruiz, rest 12h
       Ben Okafor
@@ -859,9 +849,7 @@ test "a person's own rest is shown in their row, and gives them a later call" wi
 }
 
 test "a person's own rest can force them, and their department's push covers them" with scenarios {
-  crew_file = """
-    first call: 07:00
-    grace: 5m
+  crew_file = settings + """
     Cast: rest 12h, walk 0m, precall 1h
       Eve Stone
       Tom Hardin, rest 14h10m
@@ -978,9 +966,7 @@ test "commas stay in a name, and a rest that equals the department's isn't shown
 }
 
 test "a name may have the word rest or a digit" with scenarios {
-  crew_file = """
-    first call: 07:00
-    grace: 5m
+  crew_file = settings + """
     Camera: rest 11h, walk 20m
       Jo, Rest-Smith
       Forrest 2
@@ -1012,9 +998,7 @@ test "a name may have the word rest or a digit" with scenarios {
 }
 
 test "a person or a department may be listed by number" with scenarios {
-  crew_file = """
-    first call: 07:00
-    grace: 5m
+  crew_file = settings + """
     Cast: rest 12h, walk 0m
       #1 Eve Stone, rest 14h
       #Bo is away
@@ -1062,9 +1046,7 @@ test "a person or a department may be listed by number" with scenarios {
 }
 
 test "a person under a commented-out heading doesn't join the department above" with scenarios {
-  crew_file = """
-    first call: 07:00
-    grace: 5m
+  crew_file = settings + """
     Grip: rest 10h, walk 30m
       Andy Bell
     # Camera: rest 12h, walk 20m
@@ -1079,9 +1061,7 @@ test "a person under a commented-out heading doesn't join the department above" 
 }
 
 test "a surname is shared whatever its apostrophe, and after a hyphen" with scenarios {
-  crew_file = """
-    first call: 07:00
-    grace: 5m
+  crew_file = settings + """
     Grip: rest 10h, walk 30m
       Sean O’Brien
       Pat O'Brien
@@ -1129,9 +1109,7 @@ test "a surname is shared whatever its apostrophe, and after a hyphen" with scen
 }
 
 test "push, unpush or clear with only a time marks nobody out" with scenarios {
-  crew_file = """
-    first call: 07:00
-    grace: 5m
+  crew_file = settings + """
     Grip: rest 10h, walk 30m
       Pushpa Rao
     Clearances: rest 10h, walk 0m

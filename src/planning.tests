@@ -1,7 +1,7 @@
+import ./samples { at }
+
 const camera = Terms { rest: 11 * 60, allowance: 20, grace: 5, precall: 30 }
 const seven_tomorrow = (24 + 7) * 60
-
-fn at(hour: Int, minute: Int) -> Int { hour * 60 + minute }
 
 fn plain_out_by(terms: Terms, first_call: ClockTime = 7 * 60) -> OutTime? {
   out_by(terms, is_walking: false, seven_tomorrow, first_call)

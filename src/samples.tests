@@ -1,9 +1,11 @@
-// The crew that the tests share.
+// The crew and the helpers that the tests share.
 import ./crew { Crew }
+import ./sheet { Sheet }
 
-pub const crew_file = """
-  first call: 07:00
-  grace: 5m
+// The two lines that begin most of the tests' crew files.
+pub const settings = "first call: 07:00\ngrace: 5m\n"
+
+pub const crew_file = settings + """
 
   Camera: rest 11h, walk 20m
     Ana Ruiz
@@ -18,3 +20,8 @@ pub fn small_crew() -> Crew { crew_in(crew_file) }
 pub fn crew_in(text: Str) -> Crew {
   crew.parse(text) catch _ { panic("the sample is valid") }
 }
+
+pub fn at(hour: Int, minute: Int) -> Int { hour * 60 + minute }
+
+// Each person's out time, in the file's order.
+pub fn outs(sheet: Sheet) -> List<Int?> { sheet.rows.map(row => row.wrap?.out) }

@@ -1,16 +1,14 @@
-import ./samples
-
-fn Sheet.outs(self) -> List<Int?> { @rows.map(row => row.wrap?.out) }
+import ./samples { outs }
 
 test "a department's time leaves the others alone, and overwrites only when told to" {
   var sheet = Sheet.new(samples.small_crew())
   sheet.mark_out("Ana Ruiz", Wrap { out: 1140 }, overwrite: false)
   sheet.mark_out("Camera", Wrap { out: 1200 }, overwrite: false)
-  expect sheet.outs() == [1140, 1200, none, none]
+  expect outs(sheet) == [1140, 1200, none, none]
   expect sheet.still_working() == 2
 
   sheet.mark_out("Camera", Wrap { out: 1230 }, overwrite: true)
-  expect sheet.outs() == [1230, 1230, none, none]
+  expect outs(sheet) == [1230, 1230, none, none]
 }
 
 test "the crew's call follows whoever is rested last, who needn't be the last out" {

@@ -1,6 +1,6 @@
-const camera = Terms { rest: 11 * 60, allowance: 20, grace: 5 }
+import ./samples { at }
 
-fn at(hour: Int, minute: Int) -> Int { hour * 60 + minute }
+const camera = Terms { rest: 11 * 60, allowance: 20, grace: 5 }
 
 test "an out time rounds up, unless it's within the grace" {
   expect effective_out(camera, Wrap { out: at(19, 0) }) == at(19, 0)
