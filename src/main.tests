@@ -17,16 +17,22 @@ const opening_list = """
   Whole crew: nobody is out yet.
   """
 
+const opening = "{opening_list}\nType a name or a department and its out time, or help.\n"
+const unanswered = "Nothing entered: the question wasn't answered."
+
+// Runs the scene on a machine that has the sample crew, in a file named "crew".
 fn on_set(scene: fn()) {
-  scenarios.run(
-    main,
-    autostart: false,
-    files: [("crew", samples.crew_file), ("bad", "first call: 07:00\ngrace: 15m\n")],
-    scene,
-  )
+  scenarios.run(main, autostart: false, files: [("crew", samples.crew_file)], scene)
 }
 
-const opening = "{opening_list}\nType a name or a department and its out time, or help.\n"
+// The desk has to stop with this message, and take no entry.
+fn expect_refused(crew_file: Str, line_number: Int, message: Str) {
+  on_set(() => {
+    write_file("day", crew_file)
+    stderr = "wrapdesk: crew file, line {line_number}: {message}\n"
+    expect run_command("day", input: "ana 19:00\n") == CommandResult { exit_code: 2, stderr }
+  })
+}
 
 test "it lists the crew by department, at the start and at the end" with scenarios {
   on_set(() => {
@@ -69,7 +75,7 @@ test "a whole wrap" with scenarios {
 test "an unanswered question changes nothing, and doesn't swallow the next entry" with scenarios {
   on_set(() => {
     output = run_command("crew", input: "ana 19:00\ncamera 20:00\nandy 21:00\nandy 22:00").stdout
-    expect output.count("Nothing entered: the question wasn't answered.") == 2
+    expect output.count(unanswered) == 2
     expect output.ends_with("""
         Ana Ruiz    out 19:00  counts as 19:00  call 06:00 tomorrow
         Cam Okafor  not out
@@ -95,47 +101,40 @@ test "it doesn't start without a good crew file" with scenarios {
     expect run_command("").exit_code == 2
     expect run_command("x")
       == CommandResult { exit_code: 2, stderr: "wrapdesk: \"x\": no such file or folder\n" }
-    expect run_command("bad") == CommandResult {
-      exit_code: 2,
-      stderr: "wrapdesk: crew file, line 2: the grace has to be from 0m to 14m\n",
-    }
   })
+
+  expect_refused("first call: 07:00\ngrace: 15m\n", 2, "the grace has to be from 0m to 14m")
 }
 
 test "a precall that's off the quarter hour, or over 12h, is refused" with scenarios {
   hair = "Hair: rest 10h, walk 15m, precall {each("20m", "12h15m")}"
   message = "a precall has to be whole quarter hours from 0m to 12h, such as 1h30m"
-  on_set(() => {
-    write_file("hair", "{settings}{hair}\n  Mia Cole\n")
-    expect run_command("hair")
-      == CommandResult { exit_code: 2, stderr: "wrapdesk: crew file, line 3: {message}\n" }
-  })
+  expect_refused("{settings}{hair}\n  Mia Cole\n", 3, message)
 }
 
 test "a bad rest of a person's own is refused, and so is their name a second time" with scenarios {
-  (people, message) = each(
-    ("Ana Ruiz, rest 10h59m", "line 4: a person's rest can't be shorter than their department's"),
-    (
-      "Ana Ruiz, rest 12",
-      "line 4: a person's rest has to be a length, as in \"Ana Ruiz, rest 12h\"",
-    ),
-    ("Ana Ruiz, rest 12h\n  ana ruiz", "line 5: a person or a department already has this name"),
+  (people, line_number, message) = each(
+    ("Ana Ruiz, rest 10h59m", 4, "a person's rest can't be shorter than their department's"),
+    ("Ana Ruiz, rest 12", 4, "a person's rest has to be a length, as in \"Ana Ruiz, rest 12h\""),
+    ("Ana Ruiz, rest 12h\n  ana ruiz", 5, "a person or a department already has this name"),
   )
-  on_set(() => {
-    write_file("day", "{settings}Camera: rest 11h, walk 20m\n  {people}\n")
-    expect run_command("day")
-      == CommandResult { exit_code: 2, stderr: "wrapdesk: crew file, {message}\n" }
-  })
+  expect_refused("{settings}Camera: rest 11h, walk 20m\n  {people}\n", line_number, message)
 }
 
 test "a rest that misses the form is refused, and isn't taken as a name" with scenarios {
   person = each("Ana Ruiz (rest 12h)", "Ana Ruiz, rest 12h, walk 10m", "Ana Ruiz, rest: 12h")
   message = "a person's rest has to end their line, written as in \"Ana Ruiz, rest 12h\""
-  on_set(() => {
-    write_file("day", "{settings}Camera: rest 11h, walk 20m\n  {person}\n")
-    expect run_command("day", input: "ana 19:00\n")
-      == CommandResult { exit_code: 2, stderr: "wrapdesk: crew file, line 4: {message}\n" }
-  })
+  expect_refused("{settings}Camera: rest 11h, walk 20m\n  {person}\n", 4, message)
+}
+
+test "a person under a commented-out heading doesn't join the department above" with scenarios {
+  crew_file = settings + """
+    Grip: rest 10h, walk 30m
+      Andy Bell
+    # Camera: rest 12h, walk 20m
+      Ana Ruiz
+    """
+  expect_refused(crew_file, 6, "this name is under a department that's commented out")
 }
 
 fn screen(app: HostProcess) -> Text {
@@ -160,6 +159,9 @@ fn at_terminal(arguments: Str = "crew") -> HostProcess {
 const right_arrow = "\u{1b}[C"
 const ctrl_c = "\u{3}"
 const ctrl_d = "\u{4}"
+
+// A paste as most terminals send it, and then Enter.
+fn bracketed(text: Str) -> Text { "\u{1b}[200~{text}\u{1b}[201~\r" }
 
 test "a name completes as it's typed, and those still working come first" with scenarios {
   on_set(() => {
@@ -225,7 +227,7 @@ test "on a terminal, only a yes overwrites" with scenarios {
     for (keys, reply) in [
       ("\r", "06:00 tomorrow so far, with 3 not out."),
       ("n\r", "06:00 tomorrow so far, with 3 not out."),
-      (ctrl_c, "Nothing entered: the question wasn't answered."),
+      (ctrl_c, unanswered),
       ("y\r", "07:00 tomorrow so far, with 3 not out."),
     ] {
       press(app, "ana 20:00\r", "Ana Ruiz is already out at 19:00.\nOverwrite with 20:00? [y/N]")
@@ -253,7 +255,7 @@ test "on a terminal, only a yes clears" with scenarios {
     press(app, "grip 19:00\r", "05:00 tomorrow so far, with 2 not out.\nout>")
     for (keys, reply) in [
       ("\r", "05:00 tomorrow so far, with 2 not out."),
-      (ctrl_c, "Nothing entered: the question wasn't answered."),
+      (ctrl_c, unanswered),
       ("y\r", "Whole crew: nobody is out yet."),
     ] {
       press(app, "clear grip\r", "Zoë Li is already out at 19:00.\nClear these times? [y/N]")
@@ -274,15 +276,9 @@ test "on a terminal, plan isn't taken for a name that's suggested" with scenario
 
 test "each line of a paste is an entry" with scenarios {
   on_set(() => {
-    press(
-      at_terminal(),
-      "\u{1b}[200~camera 19:00\ngrip 21:00\u{1b}[201~\r",
-      "Everyone is out.\nout>",
-    )
+    press(at_terminal(), bracketed("camera 19:00\ngrip 21:00"), "Everyone is out.\nout>")
   })
 }
-
-fn bracketed(text: Str) -> Text { "\u{1b}[200~{text}\u{1b}[201~\r" }
 
 test "a bracketed paste's question waits for the keyboard, and the paste goes on" with scenarios {
   (keys, typed) = each(
@@ -306,7 +302,7 @@ test "done at a question doesn't lose the rest of a bracketed paste" with scenar
     press(app, bracketed("ana 19:00\nana 20:00\ngrip 21:00"), "Overwrite with 20:00? [y/N]")
     app.type_text("done\r")
     expect app.wait_for_exit(1s) == 0
-    expect app.stdout().contains(unanswered)
+    expect app.stdout().contains("{unanswered}\n")
     expect screen(app).ends_with("earliest call 07:00 tomorrow so far, with 1 not out.")
   })
 }
@@ -363,7 +359,7 @@ fn replies_to(lines: [Typed]) -> Text {
         continue
       }
 
-      replies.add(unanswered)
+      replies.add("{unanswered}\n")
     }
 
     match desk.respond(line.written) {
@@ -373,11 +369,9 @@ fn replies_to(lines: [Typed]) -> Text {
     }
   }
 
-  if asked is not none { replies.add(unanswered) }
+  if asked is not none { replies.add("{unanswered}\n") }
   "{replies}\n{report.listing(desk.sheet)}\n"
 }
-
-const unanswered = "Nothing entered: the question wasn't answered.\n"
 
 type TypedLines = List<Typed> where it.size <= 12
 
@@ -1043,21 +1037,6 @@ test "a person or a department may be listed by number" with scenarios {
     Whole crew: earliest call 09:00 tomorrow so far, with 1 not out.
     """
   expect_session(crew_file, input, printed)
-}
-
-test "a person under a commented-out heading doesn't join the department above" with scenarios {
-  crew_file = settings + """
-    Grip: rest 10h, walk 30m
-      Andy Bell
-    # Camera: rest 12h, walk 20m
-      Ana Ruiz
-    """
-  message = "this name is under a department that's commented out"
-  on_set(() => {
-    write_file("day", crew_file)
-    expect run_command("day", input: "ana 19:00\n")
-      == CommandResult { exit_code: 2, stderr: "wrapdesk: crew file, line 6: {message}\n" }
-  })
 }
 
 test "a surname is shared whatever its apostrophe, and after a hyphen" with scenarios {
