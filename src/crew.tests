@@ -63,6 +63,14 @@ test "a mistake in the crew is reported with its line" {
   expect_refused("{settings}{camera}  Ana\n{camera}", 5, :repeated_name)
 }
 
+test "a line that's out of place or repeats a name is refused for that, before its figures" {
+  expect_refused("{settings}first call: dawn", 3, :repeated_setting)
+  expect_refused("{settings}grace: 15m", 3, :repeated_setting)
+  expect_refused("Grip: rest 10", 1, :missing_settings)
+  expect_refused("{settings}  Ana (rest 12h)", 3, :no_department)
+  expect_refused("{settings}{camera}  Camera, rest soon", 4, :repeated_name)
+}
+
 const hair = "{settings}Hair: rest 10h, walk 15m"
 
 test "a precall is whole quarter hours, from 0m to 12h" {

@@ -132,3 +132,18 @@ test "a person under a commented-out heading doesn't join the department above" 
     """
   expect_refused(crew_file, 6, "this name is under a department that's commented out")
 }
+
+test "a commented-out heading counts even if it's indented, or repeats a name" with scenarios {
+  crew_file = settings + """
+    Grip: rest 10h, walk 30m
+      Andy Bell
+      ## Grip: rest 12h, walk 30m
+      Zed Li
+    """
+  expect_refused(crew_file, 6, "this name is under a department that's commented out")
+}
+
+test "a name is refused a second time, in any case, spacing or apostrophe" with scenarios {
+  crew_file = "{settings}Grip: rest 10h, walk 30m\n  Pat O'Brien\n  pat  O’Brien\n"
+  expect_refused(crew_file, 5, "a person or a department already has this name")
+}

@@ -685,3 +685,310 @@ test "push, unpush or clear with only a time marks nobody out" with scenarios {
     """
   expect_session(crew_file, input, printed)
 }
+
+test "a time may be written in several ways, and may be after midnight" with scenarios {
+  crew_file = settings + """
+    Camera: rest 11h, walk 20m
+      Ana Ruiz
+      Ben Okafor
+    Grip: rest 10h, walk 30m
+      Andy Bell
+      Zed Li
+      Mia Cole
+    """
+  input = """
+    ana 1905
+    ben 7:16 pm w
+    andy 12am
+    zed 07:00
+    mia 31:06 walking
+    """
+  printed = """
+    Camera (rest 11h, walk 20m)
+      Ana Ruiz    not out
+      Ben Okafor  not out
+    Grip (rest 10h, walk 30m)
+      Andy Bell  not out
+      Zed Li     not out
+      Mia Cole   not out
+    Whole crew: nobody is out yet.
+    Type a name or a department and its out time, or help.
+      Ana Ruiz  out 19:05  counts as 19:00  call 06:00 tomorrow
+    Whole crew: earliest call 06:00 tomorrow so far, with 4 not out.
+      Ben Okafor  out 19:16 + 20m walk  counts as 19:45  call 06:45 tomorrow
+    Whole crew: earliest call 06:45 tomorrow so far, with 3 not out.
+      Andy Bell  out 00:00 tomorrow  counts as 00:00 tomorrow  call 10:00 tomorrow
+    Whole crew: earliest call 10:00 tomorrow so far, with 2 not out.
+      Zed Li  out 07:00 tomorrow  counts as 07:00 tomorrow  call 17:00 tomorrow
+    Whole crew: earliest call 17:00 tomorrow so far, with 1 not out.
+      Mia Cole  out 07:06 tomorrow + 30m walk  counts as 07:45 tomorrow  call 17:45 tomorrow
+    Whole crew: earliest call 17:45 tomorrow. Everyone is out.
+
+    Camera (rest 11h, walk 20m)
+      Ana Ruiz    out 19:05             counts as 19:00  call 06:00 tomorrow
+      Ben Okafor  out 19:16 + 20m walk  counts as 19:45  call 06:45 tomorrow
+    Grip (rest 10h, walk 30m)
+      Andy Bell  out 00:00 tomorrow             counts as 00:00 tomorrow  call 10:00 tomorrow
+      Zed Li     out 07:00 tomorrow             counts as 07:00 tomorrow  call 17:00 tomorrow
+      Mia Cole   out 07:06 tomorrow + 30m walk  counts as 07:45 tomorrow  call 17:45 tomorrow
+    Whole crew: earliest call 17:45 tomorrow. Everyone is out.
+    """
+  expect_session(crew_file, input, printed)
+}
+
+test "in a pipe, only a yes or a no answers a question, and nothing is read after done"
+    with scenarios {
+  crew_file = settings + """
+    Camera: rest 11h, walk 20m
+      Ana Ruiz
+      Ben Okafor
+    Grip: rest 10h, walk 30m
+      Andy Bell
+    """
+  input = """
+    ana 19:00
+    camera 20:00
+    clear ben
+    camera 20:30
+    No
+    clear camera
+    n
+    yes
+    ben 22:00
+    done
+    andy 23:00
+    """
+  printed = """
+    Camera (rest 11h, walk 20m)
+      Ana Ruiz    not out
+      Ben Okafor  not out
+    Grip (rest 10h, walk 30m)
+      Andy Bell  not out
+    Whole crew: nobody is out yet.
+    Type a name or a department and its out time, or help.
+      Ana Ruiz  out 19:00  counts as 19:00  call 06:00 tomorrow
+    Whole crew: earliest call 06:00 tomorrow so far, with 2 not out.
+    Ana Ruiz is already out at 19:00.
+    The rest of Camera will be marked out either way.
+    Overwrite with 20:00? [y/n]
+    Nothing entered: the question wasn't answered.
+    Ben Okafor has no time to clear.
+    Ana Ruiz is already out at 19:00.
+    The rest of Camera will be marked out either way.
+    Overwrite with 20:30? [y/n]
+      Ana Ruiz    out 19:00  counts as 19:00  call 06:00 tomorrow
+      Ben Okafor  out 20:30  counts as 20:30  call 07:30 tomorrow
+    Whole crew: earliest call 07:30 tomorrow so far, with 1 not out.
+    Ana Ruiz is already out at 19:00.
+    Ben Okafor is already out at 20:30.
+    Clear these times? [y/n]
+      Ana Ruiz    out 19:00  counts as 19:00  call 06:00 tomorrow
+      Ben Okafor  out 20:30  counts as 20:30  call 07:30 tomorrow
+    Whole crew: earliest call 07:30 tomorrow so far, with 1 not out.
+    Nothing entered: "yes" isn't on the list. Type NAME TIME, or help.
+    Ben Okafor is already out at 20:30.
+    Overwrite with 22:00? [y/n]
+    Nothing entered: the question wasn't answered.
+
+    Camera (rest 11h, walk 20m)
+      Ana Ruiz    out 19:00  counts as 19:00  call 06:00 tomorrow
+      Ben Okafor  out 20:30  counts as 20:30  call 07:30 tomorrow
+    Grip (rest 10h, walk 30m)
+      Andy Bell  not out
+    Whole crew: earliest call 07:30 tomorrow so far, with 1 not out.
+    """
+  expect_session(crew_file, input, printed)
+}
+
+test "a whole name wins over a longer one, even if it's an empty department's" with scenarios {
+  crew_file = settings + """
+    Grip: rest 10h, walk 30m
+      Arthur Bell
+      Sam
+      Samantha Li
+    Art: rest 10h, walk 0m
+    """
+  input = """
+    art 19:00
+    ar 19:00
+    arth 19:06
+    sa 20:00
+    sam 20:00
+
+    list
+    """
+  printed = """
+    Grip (rest 10h, walk 30m)
+      Arthur Bell  not out
+      Sam          not out
+      Samantha Li  not out
+    Whole crew: nobody is out yet.
+    Type a name or a department and its out time, or help.
+    Art has nobody in it.
+    Whole crew: nobody is out yet.
+    Nothing entered: "ar" could be Art or Arthur Bell.
+      Arthur Bell  out 19:06  counts as 19:15  call 05:15 tomorrow
+    Whole crew: earliest call 05:15 tomorrow so far, with 2 not out.
+    Nothing entered: "sa" could be Sam or Samantha Li.
+      Sam  out 20:00  counts as 20:00  call 06:00 tomorrow
+    Whole crew: earliest call 06:00 tomorrow so far, with 1 not out.
+    Grip (rest 10h, walk 30m)
+      Arthur Bell  out 19:06  counts as 19:15  call 05:15 tomorrow
+      Sam          out 20:00  counts as 20:00  call 06:00 tomorrow
+      Samantha Li  not out
+    Whole crew: earliest call 06:00 tomorrow so far, with 1 not out.
+
+    Grip (rest 10h, walk 30m)
+      Arthur Bell  out 19:06  counts as 19:15  call 05:15 tomorrow
+      Sam          out 20:00  counts as 20:00  call 06:00 tomorrow
+      Samantha Li  not out
+    Whole crew: earliest call 06:00 tomorrow so far, with 1 not out.
+    """
+  expect_session(crew_file, input, printed)
+}
+
+test "a name may read like a time or a command" with scenarios {
+  crew_file = settings + """
+    Transport: rest 9h, walk 15m
+      Driver 1900
+      Push
+      Jo Lister
+    Planning: rest 10h, walk 10m
+      Al Webb
+    """
+  input = """
+    driver 1900
+    driver 1900 walk
+    driver 1900 2100
+    push 20:00
+    list 19:00
+    plan 19:00 walk
+    plan 5am
+    push driver 1900
+    """
+  printed = """
+    Transport (rest 9h, walk 15m)
+      Driver 1900  not out
+      Push         not out
+      Jo Lister    not out
+    Planning (rest 10h, walk 10m)
+      Al Webb  not out
+    Whole crew: nobody is out yet.
+    Type a name or a department and its out time, or help.
+      Driver 1900  not out
+    Whole crew: nobody is out yet.
+    Nothing entered: "driver 1900 walk" isn't on the list. Type NAME TIME, or help.
+      Driver 1900  out 21:00  counts as 21:00  call 06:00 tomorrow
+    Whole crew: earliest call 06:00 tomorrow so far, with 3 not out.
+      Push  out 20:00  counts as 20:00  call 05:00 tomorrow
+    Whole crew: earliest call 06:00 tomorrow so far, with 2 not out.
+      Jo Lister  out 19:00  counts as 19:00  call 04:00 tomorrow
+    Whole crew: earliest call 06:00 tomorrow so far, with 1 not out.
+      Al Webb  out 19:00 + 10m walk  counts as 19:15  call 05:15 tomorrow
+    Whole crew: earliest call 06:00 tomorrow. Everyone is out.
+      Driver 1900: FORCED by 1h
+      Al Webb: FORCED by 15m
+    Whole crew: earliest call 06:00 tomorrow. Everyone is out.
+    Plan 05:00 tomorrow: 2 forced, 0 pushed. Earliest general call 06:00 tomorrow, set by Driver 1900.
+      Driver 1900  out 21:00  counts as 21:00  call 06:00 tomorrow
+        due 06:00 tomorrow, pushed by 1h
+    Whole crew: earliest call 06:00 tomorrow. Everyone is out.
+    Plan 05:00 tomorrow: 1 forced, 1 pushed. Earliest general call 05:15 tomorrow, set by Al Webb.
+
+    Transport (rest 9h, walk 15m)
+      Driver 1900  out 21:00  counts as 21:00  call 06:00 tomorrow
+        due 06:00 tomorrow, pushed by 1h
+      Push         out 20:00  counts as 20:00  call 05:00 tomorrow
+        due 05:00 tomorrow
+      Jo Lister    out 19:00  counts as 19:00  call 04:00 tomorrow
+        due 05:00 tomorrow
+    Planning (rest 10h, walk 10m)
+      Al Webb  out 19:00 + 10m walk  counts as 19:15  call 05:15 tomorrow
+        due 05:00 tomorrow, FORCED by 15m
+    Whole crew: earliest call 06:00 tomorrow. Everyone is out.
+    Plan 05:00 tomorrow: 1 forced, 1 pushed. Earliest general call 05:15 tomorrow, set by Al Webb.
+    """
+  expect_session(crew_file, input, printed)
+}
+
+test "a comment that isn't a valid heading ends nothing, and a bare length isn't a rest"
+    with scenarios {
+  crew_file = settings + """
+    # Grip: rest 12h, walk 30m
+    Grip: rest 10h, walk 30m
+      Andy Bell, 12h
+      # 1 Eve Stone
+    # Camera: rest 12h
+      Ana Ruiz,rest11h
+      Ben Okafor
+    """
+  input = """
+    grip 19:00
+    eve 19:00
+    """
+  printed = """
+    Grip (rest 10h, walk 30m)
+      Andy Bell, 12h       not out
+      Ana Ruiz (rest 11h)  not out
+      Ben Okafor           not out
+    Whole crew: nobody is out yet.
+    Type a name or a department and its out time, or help.
+      Andy Bell, 12h       out 19:00  counts as 19:00  call 05:00 tomorrow
+      Ana Ruiz (rest 11h)  out 19:00  counts as 19:00  call 06:00 tomorrow
+      Ben Okafor           out 19:00  counts as 19:00  call 05:00 tomorrow
+    Whole crew: earliest call 06:00 tomorrow. Everyone is out.
+    Nothing entered: "eve" isn't on the list. Type NAME TIME, or help.
+
+    Grip (rest 10h, walk 30m)
+      Andy Bell, 12h       out 19:00  counts as 19:00  call 05:00 tomorrow
+      Ana Ruiz (rest 11h)  out 19:00  counts as 19:00  call 06:00 tomorrow
+      Ben Okafor           out 19:00  counts as 19:00  call 05:00 tomorrow
+    Whole crew: earliest call 06:00 tomorrow. Everyone is out.
+    """
+  expect_session(crew_file, input, printed)
+}
+
+test "help lists the commands, and a call may be today or in two days" with scenarios {
+  crew_file = settings + """
+    Standby: rest 0m, walk 0m
+      Jo Park
+    Cast: rest 34h, walk 0m
+      Eve Stone
+    """
+  input = """
+    help
+    jo 19:04
+    eve 19:04
+    """
+  printed = """
+    Standby (rest 0m, walk 0m)
+      Jo Park  not out
+    Cast (rest 34h, walk 0m)
+      Eve Stone  not out
+    Whole crew: nobody is out yet.
+    Type a name or a department and its out time, or help.
+    NAME TIME        mark a person or a whole department out, at 19:07, 1907 or 7:07pm
+    NAME TIME walk   the same, for a walking wrap
+    NAME             show their call again
+    clear NAME       take back a time that was entered by mistake
+    plan TIME        set or change tomorrow's general call, and check the wrap against it
+    plan             check it again
+    push NAME        let a person or a department come in late, so that they aren't forced
+    unpush NAME      take that back
+    list             show the whole crew
+    done             show the whole crew, and leave
+    The start of a first name or a surname will do, if it fits only one name.
+    On a terminal, Tab completes a name, and the right arrow takes a suggestion.
+      Jo Park  out 19:04  counts as 19:00  call 19:15 today
+    Whole crew: earliest call 19:15 today so far, with 1 not out.
+      Eve Stone  out 19:04  counts as 19:00  call 05:00 in 2 days
+    Whole crew: earliest call 05:00 in 2 days. Everyone is out.
+
+    Standby (rest 0m, walk 0m)
+      Jo Park  out 19:04  counts as 19:00  call 19:15 today
+    Cast (rest 34h, walk 0m)
+      Eve Stone  out 19:04  counts as 19:00  call 05:00 in 2 days
+    Whole crew: earliest call 05:00 in 2 days. Everyone is out.
+    """
+  expect_session(crew_file, input, printed)
+}
