@@ -8,6 +8,7 @@
 //       Ben Okafor
 import unicode
 import ./clock { ClockTime }
+import ./spelling { name_key, single_spaced }
 import ./turnaround { Grace, Minutes, Precall, Terms }
 
 // `terms` are their department's, but with their own rest if they have one.
@@ -40,23 +41,6 @@ pub table Problem  | message: Str {
 }
 
 pub data BadCrewFile { line_number: Int, problem: Problem }
-
-pub const apostrophes: List<Text> = ["'", "’", "‘"]
-
-// The name with each of its apostrophes written as this one.
-pub fn with_apostrophe(name: Str, apostrophe: Str) -> Text {
-  var spelled = Text(name)
-  for other in apostrophes {
-    if spelled.contains(other) { spelled = spelled.replace(other, apostrophe) }
-  }
-
-  spelled
-}
-
-// Two spellings are the same name if they differ only in case, spacing or the kind of apostrophe.
-pub fn name_key(name: Str) -> Text {
-  unicode.name_key(with_apostrophe(unicode.words(name).join(" "), "'"))
-}
 
 // A name means one person or one department, and each person is in one of those departments, on
 // the same terms as the others in it, but for a longer rest of their own.
@@ -229,7 +213,7 @@ fn Draft.add_person(edit self, written: Str) {
 // Takes a rest, such as "rest 12h", off the end of a person's line. Other commas stay in the name.
 fn split_rest(line: Str) -> (Str, Text?) {
   (name, some(after_comma)) = line.cut_last(',') else return (line, none)
-  ending = unicode.words(after_comma).join(" ").lower_ascii()
+  ending = single_spaced(after_comma).lower_ascii()
   after_label = ending.strip_prefix("rest") else return (line, none)
 
   // Restrepo is a name, but rest12h is a rest, as it is for a department.
@@ -252,7 +236,7 @@ fn parse_own_rest(text: Str, department_rest: Minutes) -> Minutes {
 // Refusing a colon catches a department's line that was indented by mistake, whose people would
 // otherwise get the rest period of the department above.
 fn Draft.reserve_name(edit self, written: Str) -> Text {
-  name = unicode.words(written).join(" ")
+  name = single_spaced(written)
   if name.is_empty() or name.chars.any(c => c == ':' or c.is_unsafe_to_print()) {
     fail Problem.bad_name
   }

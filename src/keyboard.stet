@@ -7,8 +7,8 @@ import unicode
 import extra/prompt
 import extra/term_ui { Completions }
 import ./command
-import ./crew
 import ./desk { Desk }
+import ./spelling
 
 // `editor` is none without a terminal that can edit lines. `unread` has the lines that have arrived
 // and are still to be carried out.
@@ -135,25 +135,14 @@ fn edit_line(
 
 // The editor suggests the rest of its newest matching history entry, so a history of names
 // completes them as they're typed. Those who are still working go last, to be suggested first. The
-// editor goes by case, so each name is there in lower case too.
+// editor goes by the exact text, so each name is there in lower case and with each apostrophe too.
 fn suggestions(desk: Desk) -> List<Text> {
   rows = desk.sheet.rows.reversed()
   var names = rows.map(row => row.person.department)
   names.dedup()
   names.append(rows.sorted_by(row => row.wrap is none).map(row => row.person.name))
-  spelled = names.flat_map(name => spellings(name))
+  spelled = names.flat_map(name => spelling.with_each_apostrophe(name))
   spelled.map(name => unicode.lower(name)) + spelled
-}
-
-// The editor tells apostrophes apart too. The name as it's written goes last, to be suggested
-// first.
-fn spellings(name: Str) -> List<Text> {
-  if not crew.apostrophes.any(apostrophe => name.contains(apostrophe)) { return [name] }
-
-  var all = crew.apostrophes.map(apostrophe => crew.with_apostrophe(name, apostrophe))
-  all.retain(spelling => spelling != name)
-  all.push(name)
-  all
 }
 
 fn completions(desk: Desk, typed: Str) -> Completions {

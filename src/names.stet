@@ -1,5 +1,6 @@
 // Finds the person or the department that's meant by what has been typed.
-import ./crew { Crew, is_unambiguous, name_key }
+import ./crew { Crew, is_unambiguous }
+import ./spelling { NamePart, name_key }
 
 // Every department and then every person, with each name under its key. A department with nobody in
 // it is here too, or an empty Art would be taken for the start of Arthur.
@@ -25,21 +26,10 @@ pub fn Directory.new(crew: Crew) -> Directory {
 
 pub fn Directory.has(self, whole_name: Str) -> Bool { @names.has(name_key(whole_name)) }
 
-// A later word follows a space or a hyphen, which may be a typeset or a non-breaking one.
-const word_breaks: List<Text> = [" ", "-", "\u{2010}", "\u{2011}"]
-
-// The names that begin with what's typed, or that have a later word, such as a surname, that does.
+// The names that what's typed could be a part of.
 pub fn Directory.completions(self, typed: Str) -> List<Text> {
-  start = name_key(typed)
-  later_starts = word_breaks.map(word_break => "{word_break}{start}")
-  @names.filter_map((key, name) => {
-    if not key.contains(start) { return none }  // One search rules out most names.
-    if key.starts_with(start) or later_starts.any(later => key.contains(later)) {
-      name
-    } else {
-      none
-    }
-  })
+  part = NamePart.new(typed)
+  @names.filter_map((key, name) => if part.fits(key) { name } else { none })
 }
 
 // Who could be meant. A whole name wins, or a Sam could never be told from a Samantha.
