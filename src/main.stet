@@ -4,7 +4,7 @@ must only panic explicitly
 import cli
 import io
 import system
-import ./crew
+import ./crew_reader
 import ./desk { Desk }
 import ./keyboard { Keyboard, with_keyboard }
 import ./report
@@ -18,7 +18,7 @@ data Options {
 Options is cli.Cli { crew as "CREW_FILE" }
 
 // The desk starts with the crew as it was read.
-claim before Desk.new(given) { last crew.parse returned parsed and parsed == given }
+claim before Desk.new(given) { last crew_reader.parse returned parsed and parsed == given }
 
 // The desk gets each line as it was read.
 claim before Desk.respond(_, line) {
@@ -46,7 +46,7 @@ claim before Desk.new(_) { not Desk.new called }
 fn main() -> u8 {
   options = cli.read<Options>("wrapdesk") catch e { return cli.report(e) }
   text = io.read_text(options.crew.path()) catch e { return io.report(2, "wrapdesk: {e}") }
-  todays_crew = crew.parse(text) catch e {
+  todays_crew = crew_reader.parse(text) catch e {
     message = system.unquoted_line(e.problem.message)
     return io.report(2, "wrapdesk: crew file, line {e.line_number}: {message}")
   }

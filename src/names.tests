@@ -16,7 +16,7 @@ test "part of a name gives everyone whom it could mean" {
 }
 
 test "a whole name wins over a longer one, which can still be completed" {
-  with_junior = Directory.new(crew.parse("{samples.crew_file}\n  Ana Ruiz Jr"))
+  with_junior = Directory.new(samples.crew_in("{samples.crew_file}\n  Ana Ruiz Jr"))
   expect with_junior.matches("ana ruiz") == ["Ana Ruiz"]
   expect with_junior.completions("ana ruiz") == ["Ana Ruiz", "Ana Ruiz Jr"]
 }

@@ -1,5 +1,6 @@
 // The crew and the helpers that the tests share.
 import ./crew { Crew }
+import ./crew_reader
 import ./sheet { Sheet }
 
 // The two lines that begin most of the tests' crew files.
@@ -18,7 +19,7 @@ pub const crew_file = settings + """
 pub fn small_crew() -> Crew { crew_in(crew_file) }
 
 pub fn crew_in(text: Str) -> Crew {
-  crew.parse(text) catch _ { panic("the sample is valid") }
+  crew_reader.parse(text) catch _ { panic("the sample is valid") }
 }
 
 pub fn at(hour: Int, minute: Int) -> Int { hour * 60 + minute }
