@@ -7,10 +7,10 @@
 //       Ana Ruiz, rest 12h
 //       Ben Okafor
 import ./clock { ClockTime }
-import ./crew { Crew, Person, is_unambiguous }
-import ./crew_line { Heading, Problem }
+import ./crew { Crew, Department, Person, is_unambiguous }
+import ./crew_line { Heading, Problem, WrittenRest }
 import ./spelling { name_key }
-import ./turnaround { Grace, Terms }
+import ./turnaround { Grace, Minutes, Terms }
 
 pub data BadCrewFile { line_number: Int, problem: Problem }
 
@@ -32,29 +32,23 @@ pub fn parse(text: Str) -> Crew {
   fail BadCrewFile { line_number: max(lines.size, 1), problem: :nobody }
 }
 
-type Department { name: Text, terms: Terms }
-
 // What the lines so far have said. `department` is the one that the next name joins, which is the
 // latest, unless a commented-out one has followed it.
 type Draft {
   first_call: ClockTime? = none,
   grace: Grace? = none,
-  department: Department? = none,
-  departments: List<Text> = [],
+  department: Frozen<Department>? = none,
+  departments: List<Frozen<Department>> = [],
   people: List<Person> = [],
   name_keys: Set<Text> = Set(),
 }
   claim is_unambiguous(@departments, @people)
 
   // Every name so far is reserved, so a new one can't clash with it.
-  claim every department in @departments { @name_keys.has(name_key(department)) }
+  claim every department in @departments { @name_keys.has(name_key(department.name)) }
   claim every person in @people { @name_keys.has(name_key(person.name)) }
 
-  claim if @department is some(latest) {
-    @departments.has(latest.name) and every person in @people {
-      if person.department == latest.name { person.department_terms() == latest.terms }
-    }
-  }
+  claim if @department is some(latest) { @departments.has(latest) }
 
 fn Draft.add_line(edit self, line: Str) {
   // No line changes the terms of anyone above it.
@@ -85,8 +79,9 @@ fn Draft.start_department(edit self, written_name: Str, figures: Str) {
   (some(_), some(grace)) = (@first_call, @grace) else fail Problem.missing_settings
   Heading { name, rest, allowance, precall } = crew_line.parse_heading(written_name, figures)
   @reserve(name)
-  @departments.push(name)
-  @department = Department { name, terms: Terms { rest, allowance, grace, precall } }
+  department = Frozen.of(Department { name, terms: Terms { rest, allowance, grace, precall } })
+  @departments.push(department)
+  @department = department
 }
 
 fn Draft.add_person(edit self, written: Str) {
@@ -97,11 +92,10 @@ fn Draft.add_person(edit self, written: Str) {
     @department is some(latest)
       and @people.size == (old @people).size + 1
       and @people.last() is some(person)
-      and person.department == latest.name
-      and person.department_terms() == latest.terms
+      and person.department == latest
       and match crew_line.split_person(written).1 {
-        :length(minutes) => person.terms.rest == minutes
-        :absent => person.terms == latest.terms
+        :length(minutes) => person.terms() == Terms { ..latest.terms, rest: minutes }
+        :absent => person.terms() == latest.terms
         :unreadable | :in_name => false
       }
   }
@@ -112,14 +106,15 @@ fn Draft.add_person(edit self, written: Str) {
   if written_rest is :in_name { fail Problem.rest_in_name }
   name = crew_line.parse_name(written_name)
   @reserve(name)
+  @people.push(Person { name, department, own_rest: own_rest(written_rest, department.terms.rest) })
+}
 
-  if written_rest is :unreadable { fail Problem.bad_rest }
-  department_rest = department.terms.rest
-  rest = if written_rest is :length(minutes) { minutes } else { department_rest }
-  if rest < department_rest { fail Problem.short_rest }
-
-  terms = Terms { ..department.terms, rest }
-  @people.push(Person { name, department: department.name, department_rest, terms })
+// A rest that equals the department's is the same as none.
+fn own_rest(written: WrittenRest, department_rest: Minutes) -> Minutes? {
+  if written is :unreadable { fail Problem.bad_rest }
+  :length(minutes) = written else return none
+  if minutes < department_rest { fail Problem.short_rest }
+  if minutes > department_rest { minutes } else { none }
 }
 
 // People and departments are typed at the same prompt, so no two of either may share a name.

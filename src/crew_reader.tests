@@ -8,21 +8,16 @@ test "each person gets their department's terms" {
       + "Stunts: rest 12h, walk 0m\nGrip: Rest 10h30m,walk 45m\n\tGrip #2"
   )
   expect crew.first_call == 6 * 60 + 30
-  expect crew.departments == ["Camera", "Stunts", "Grip"]
-  expect crew.people == [
-    Person {
-      name: "Ana Ruiz",
-      department: "Camera",
-      department_rest: 660,
-      terms: Terms { rest: 660, allowance: 20, grace: 5 },
-    },
-    Person {
-      name: "Grip #2",
-      department: "Grip",
-      department_rest: 630,
-      terms: Terms { rest: 630, allowance: 45, grace: 5 },
-    },
+  expect crew.departments.map(department => department.value) == [
+    Department { name: "Camera", terms: Terms { rest: 660, allowance: 20, grace: 5 } },
+    Department { name: "Stunts", terms: Terms { rest: 720, allowance: 0, grace: 5 } },
+    Department { name: "Grip", terms: Terms { rest: 630, allowance: 45, grace: 5 } },
   ]
+  expect crew.people == [
+    Person { name: "Ana Ruiz", department: crew.departments[0] },
+    Person { name: "Grip #2", department: crew.departments[2] },
+  ]
+  expect crew.people.all(person => person.terms() == person.department.terms)
 }
 
 fn expect_refused(text: Str, line_number: Int, problem: Problem) {
@@ -77,7 +72,7 @@ test "a precall is whole quarter hours, from 0m to 12h" {
   for minutes in 0..=13 * 60 {
     text = "{hair}, precall {minutes}m\n  Mia Cole"
     if minutes % 15 == 0 and minutes <= 720 {
-      expect parse(text).people[0].terms
+      expect parse(text).people[0].terms()
         == Terms { rest: 600, allowance: 15, grace: 5, precall: minutes }
     } else {
       expect_refused(text, 3, :bad_precall)
@@ -87,7 +82,7 @@ test "a precall is whole quarter hours, from 0m to 12h" {
 
 test "a precall covers only its own department" {
   crew = parse("{hair},Precall 1h30m \n  Mia Cole\n{camera}  Ana Ruiz")
-  expect crew.people.map(person => person.terms.precall) == [90, 0]
+  expect crew.people.map(person => person.terms().precall) == [90, 0]
 }
 
 test "a precall that can't be read is refused as one" {
@@ -104,13 +99,13 @@ fn person_on(line: Str) -> Person { parse("{settings}{camera}  {line}").people[0
 test "a person's own rest changes only their rest, and nobody else's" {
   crew = parse("{hair}, precall 1h\n  Al\n  Mia, rest 12h\n  Jo\n{camera}  Ana")
   terms = Terms { rest: 600, allowance: 15, grace: 5, precall: 60 }
-  expect crew.people.map(person => (person.name, person.department, person.terms)) == [
+  expect crew.people.map(person => (person.name, person.department.name, person.terms())) == [
     ("Al", "Hair", terms),
     ("Mia", "Hair", Terms { ..terms, rest: 720 }),
     ("Jo", "Hair", terms),
     ("Ana", "Camera", Terms { rest: 660, allowance: 20, grace: 5 }),
   ]
-  expect crew.people[1].department_terms() == terms
+  expect crew.people[1].department.terms == terms
 }
 
 test "a person's rest is read in any case and spacing" {
@@ -123,7 +118,7 @@ test "a person's rest is read in any case and spacing" {
       "Ana Ruiz,\u{a0}rest\u{a0}12h30m",
     )
   )
-  expect (person.name, person.terms.rest) == ("Ana Ruiz", 750)
+  expect (person.name, person.terms().rest) == ("Ana Ruiz", 750)
 }
 
 test "other commas stay in the name, with a rest or without" {
@@ -139,7 +134,7 @@ test "other commas stay in the name, with a rest or without" {
   )
   (ending, rest) = each(("", 660), (", rest 13h", 780))
   person = person_on("{name}{ending}")
-  expect (person.name, person.terms.rest) == (name, rest)
+  expect (person.name, person.terms().rest) == (name, rest)
 }
 
 test "a person's rest is at least their department's, and an equal one is the same as none" {
@@ -148,7 +143,7 @@ test "a person's rest is at least their department's, and an equal one is the sa
     if minutes < 660 {
       expect_refused("{settings}{camera}  {line}", 4, :short_rest)
     } else {
-      expect person_on(line).terms.rest == minutes
+      expect person_on(line).terms().rest == minutes
     }
   }
 
@@ -212,7 +207,7 @@ test "someone listed with a rest gets it, or the file is refused with the right 
     return
   }
 
-  expect (person.name, person.terms.rest) == ("Ana", 720)
+  expect (person.name, person.terms().rest) == ("Ana", 720)
 }
 
 test "a name with a digit and the word rest is refused, with a rest or without" {
@@ -240,7 +235,7 @@ test "a commented-out heading ends the department above, even if it has the same
   old_terms = "# Camera: rest 12h, walk 20m\n"
   expect_refused("{settings}{camera}{old_terms}  Ana", 5, :commented_out)
   expect_refused("{settings}{old_terms}  Ana", 4, :no_department)
-  expect parse("{old_terms}{settings}{old_terms}{camera}  Ana").people[0].terms.rest == 660
+  expect parse("{old_terms}{settings}{old_terms}{camera}  Ana").people[0].terms().rest == 660
 }
 
 test "a line that begins with # and a digit has to make sense" {
@@ -299,7 +294,8 @@ test "everyone listed is read under their own heading, or the file is refused" (
     }
   }
 
-  expect parse(text).people.map(person => (person.name, person.department, Int(person.terms.rest)))
+  expect parse(text).people
+      .map(person => (person.name, person.department.name, Int(person.terms().rest)))
     == listed
 }
 

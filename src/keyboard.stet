@@ -138,7 +138,7 @@ fn edit_line(
 // editor goes by the exact text, so each name is there in lower case and with each apostrophe too.
 fn suggestions(desk: Desk) -> List<Text> {
   rows = desk.sheet.rows.reversed()
-  var names = rows.map(row => row.person.department)
+  var names = rows.map(row => row.person.department.name)
   names.dedup()
   names.append(rows.sorted_by(row => row.wrap is none).map(row => row.person.name))
   spelled = names.flat_map(name => spelling.with_each_apostrophe(name))

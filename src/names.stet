@@ -16,10 +16,10 @@ pub fn Directory.new(crew: Crew) -> Directory {
 
   // Everyone can be reached by their whole name, and so can every department.
   claim every person in crew.people { result.means(person.name, person.name) }
-  claim every department in crew.departments { result.means(department, department) }
+  claim every department in crew.departments { result.means(department.name, department.name) }
 
   var names = Map<Text, Text>()
-  for department in crew.departments { names[name_key(department)] = department }
+  for department in crew.departments { names[name_key(department.name)] = department.name }
   for person in crew.people { names[name_key(person.name)] = person.name }
   Directory { names }
 }

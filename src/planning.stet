@@ -1,7 +1,7 @@
 // Checks the out times against tomorrow's general call. It only reads the sheet.
 import ./clock { ClockTime, Plan }
 import ./crew { Person }
-import ./sheet { Row }
+import ./sheet { Row, Section }
 import ./turnaround { OutTime, Terms, Wrap }
 
 // How someone who's out stands under a plan. `forced` has the minutes that they're short by, and
@@ -14,15 +14,16 @@ pub data Due { time: Size, standing: Standing }
 pub spec fn forces(general_call: Int, row: Row) -> Bool {
   not row.has_push
     and row.wrap is some(wrap)
-    and general_call - row.person.terms.precall < turnaround.earliest_call(row.person.terms, wrap)
+    and general_call - row.person.terms().precall
+      < turnaround.earliest_call(row.person.terms(), wrap)
 }
 
 // Returns none for someone who isn't out yet.
 pub fn due(row: Row, plan: Plan) -> Due? {
   claim (result is none) == (row.wrap is none)
   claim if result is some(found) and row.wrap is some(wrap) {
-    call = turnaround.earliest_call(row.person.terms, wrap)
-    planned = plan - row.person.terms.precall
+    call = turnaround.earliest_call(row.person.terms(), wrap)
+    planned = plan - row.person.terms().precall
     found.time == (if row.has_push { max(planned, call) } else { planned })
       and match found.standing {
         :rested => planned >= call
@@ -34,11 +35,11 @@ pub fn due(row: Row, plan: Plan) -> Due? {
   // Nobody is given a due time that's too early without being told that they're forced.
   claim if result is some(found) and row.wrap is some(wrap) {
     (found.standing is :forced(_))
-      == not turnaround.is_legal_call(row.person.terms, wrap, found.time)
+      == not turnaround.is_legal_call(row.person.terms(), wrap, found.time)
   }
 
   call = try row.earliest_call()
-  planned = plan - row.person.terms.precall
+  planned = plan - row.person.terms().precall
   if planned >= call {
     Due { time: planned, standing: :rested }
   } else if row.has_push {
@@ -97,7 +98,7 @@ pub fn setters(rows: [Row], general_call: Int) -> List<Text> {
 }
 
 fn general_call_needed(row: Row) -> Int? {
-  if row.has_push { none } else { try row.earliest_call() + row.person.terms.precall }
+  if row.has_push { none } else { try row.earliest_call() + row.person.terms().precall }
 }
 
 // Those who share an out by time, under the name that the report gives them.
@@ -107,36 +108,35 @@ pub data Group { name: Str, terms: Terms }
 spec fn is_working_in(group: Group, row: Row) -> Bool {
   person = row.person
   row.wrap is none
-    and group.terms == person.terms
-    and group.name
-      == if person.terms.rest == person.department_rest { person.department } else { person.name }
+    and group.terms == person.terms()
+    and group.name == if person.own_rest is none { person.department.name } else { person.name }
 }
 
 // Groups one department's people who are still working. Its out by time could force someone with
 // their own rest, so each of those is a group of one, after the department.
-pub fn working_groups(department: [Row]) -> List<Group> {
-  claim every row in department {
+pub fn working_groups(section: Section) -> List<Group> {
+  claim every row in section.rows {
     if row.wrap is none {
       any group in result { is_working_in(group, row) }
     }
   }
 
   claim every group in result {
-    any row in department { is_working_in(group, row) }
+    any row in section.rows { is_working_in(group, row) }
   }
 
-  var groups = List<Group>(), alone = List<Group>()
-  for row in department {
-    if row.wrap is not none { continue }
-    person = row.person
-    if person.has_own_rest() {
-      alone.push(Group { name: person.name, terms: person.terms })
-    } else {
-      groups.push_unique(Group { name: person.department, terms: person.terms })
+  var groups = List<Group>()
+  if section.rows.any(row => row.wrap is none and row.person.own_rest is none) {
+    groups.push(Group { name: section.department.name, terms: section.department.terms })
+  }
+
+  for row in section.rows {
+    if row.wrap is none and row.person.own_rest is not none {
+      groups.push(Group { name: row.person.name, terms: row.person.terms() })
     }
   }
 
-  groups + alone
+  groups
 }
 
 // The last out time that doesn't force someone with no push, or none if any would. No out time can
@@ -164,7 +164,7 @@ pub proof fn out_by_is_the_last_minute(
   plan: Plan,
   first_call: ClockTime,
 ) {
-  claim if out_by(person.terms, is_walking, plan, first_call) is some(last_out) {
+  claim if out_by(person.terms(), is_walking, plan, first_call) is some(last_out) {
     in_time = Wrap { out: clock.place_in_day(last_out, first_call), is_walking }
     late = Wrap { out: clock.place_in_day(last_out + 1, first_call), is_walking }
     due(Row { person, wrap: in_time }, plan)?.standing is some(:rested)

@@ -1,3 +1,4 @@
+import ./crew { Department }
 import ./samples { at }
 
 const camera = Terms { rest: 11 * 60, allowance: 20, grace: 5, precall: 30 }
@@ -32,10 +33,8 @@ test "the forced are listed worst first, and ties keep their order" {
     ("Cy", at(21, 0)),
     ("Al", at(19, 51)),
   ]
-  rows = outs.map(((name, out)) => {
-    person = Person { name, department: "Camera", department_rest: camera.rest, terms: camera }
-    Row { person, wrap: Wrap { out } }
-  })
+  department = Frozen.of(Department { name: "Camera", terms: camera })
+  rows = outs.map(((name, out)) => Row { person: Person { name, department }, wrap: Wrap { out } })
 
   expect forced(rows, seven_tomorrow).map(person => "{person.name} {person.minutes}")
     == ["Cy 90", "Zed 30", "Al 30"]

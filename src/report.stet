@@ -9,10 +9,9 @@ import ./turnaround { Terms, Wrap }
 // The whole crew by department, with each person's times.
 pub fn listing(sheet: Sheet) -> Text {
   var text = ""
-  for department in sheet.rows.chunks_by(row => row.person.department[..]) {
-    person = department[0].person
-    text.add("{person.department} ({terms_text(person.department_terms())})\n")
-    text.add(people(department, sheet.plan))
+  for section in sheet.sections() {
+    text.add("{section.department.name} ({terms_text(section.department.terms)})\n")
+    text.add(people(section.rows, sheet.plan))
   }
 
   text + whole_crew(sheet)
@@ -32,8 +31,8 @@ pub fn plan_report(sheet: Sheet, plan: Plan) -> Text {
     text.add("  {person.name}: FORCED by {length_text(person.minutes)}\n")
   }
 
-  for department in sheet.rows.chunks_by(row => row.person.department[..]) {
-    for group in planning.working_groups(department) {
+  for section in sheet.sections() {
+    for group in planning.working_groups(section) {
       text.add("  {group.name}: {out_by_text(group.terms, plan, sheet.first_call)}\n")
     }
   }
@@ -74,7 +73,7 @@ fn terms_text(terms: Terms) -> Text {
 }
 
 fn already_out(row: Row) -> Text? {
-  "{row.person.name} is already out at {wrap_text(row.person.terms, try row.wrap)}."
+  "{row.person.name} is already out at {wrap_text(row.person.terms(), try row.wrap)}."
 }
 
 // With a plan, a due line follows the row of each person who's out.
@@ -102,7 +101,7 @@ fn due_text(due: Due) -> Text {
 
 fn cells(row: Row) -> List<Text> {
   wrap = row.wrap else return [name_cell(row.person), "not out"]
-  terms = row.person.terms
+  terms = row.person.terms()
   [
     name_cell(row.person),
     "out {wrap_text(terms, wrap)}",
@@ -112,8 +111,8 @@ fn cells(row: Row) -> List<Text> {
 }
 
 fn name_cell(person: Person) -> Text {
-  if not person.has_own_rest() { return person.name }
-  "{person.name} (rest {length_text(person.terms.rest)})"
+  rest = person.own_rest else return person.name
+  "{person.name} (rest {length_text(rest)})"
 }
 
 fn wrap_text(terms: Terms, wrap: Wrap) -> Text {

@@ -1,6 +1,6 @@
 // The out times, the plan and the pushes that have been entered, and the whole crew's call.
 import ./clock { ClockTime, Plan }
-import ./crew { Crew, Person }
+import ./crew { Crew, Department, Person }
 import ./turnaround { Wrap }
 
 // `wrap` is none while the person is still working. A push lets them come in later than planned.
@@ -8,10 +8,12 @@ pub data Row { person: Person, wrap: Wrap? = none, has_push: Bool = false }
 
 // `name` is a person's or a department's, spelled as in the crew file.
 pub spec fn covers(name: Str, person: Person) -> Bool {
-  name == person.name or name == person.department
+  name == person.name or name == person.department.name
 }
 
-fn Row.answers_to(self, name: Str) -> Bool { @person.name == name or @person.department == name }
+fn Row.answers_to(self, name: Str) -> Bool {
+  @person.name == name or @person.department.name == name
+}
 
 pub type Sheet {
   pub readonly first_call: ClockTime,
@@ -32,6 +34,17 @@ pub fn Sheet.rows_of(self, name: Str) -> List<Row> {
   claim result == @rows.filter(row => covers(name, row.person))
 
   @rows.filter(row => row.answers_to(name))
+}
+
+// A department, with the rows of its people.
+pub type Section { pub readonly department: Frozen<Department>, pub readonly rows: [Row] }
+  claim every row in @rows { row.person.department == @department }
+
+// A section for each department that has anyone in it, in the file's order.
+pub fn Sheet.sections(self) -> List<Section> {
+  @rows
+    .chunks_by(row => row.person.department)
+    .map(rows => Section { department: rows[0].person.department, rows })
 }
 
 pub spec fn is_anyone_out(sheet: Sheet, name: Str) -> Bool {
@@ -125,7 +138,7 @@ pub fn Sheet.still_working(self) -> Int { @rows.count(row => row.wrap is none) }
 
 pub spec fn suits_everyone(rows: [Row], call: Int) -> Bool {
   every row in rows {
-    if row.wrap is some(wrap) { turnaround.is_legal_call(row.person.terms, wrap, call) }
+    if row.wrap is some(wrap) { turnaround.is_legal_call(row.person.terms(), wrap, call) }
   }
 }
 
@@ -142,4 +155,4 @@ pub fn Sheet.crew_call(self) -> Int? {
   @rows.filter_map(row => row.earliest_call()).max()
 }
 
-pub fn Row.earliest_call(self) -> Int? { turnaround.earliest_call(@person.terms, try @wrap) }
+pub fn Row.earliest_call(self) -> Int? { turnaround.earliest_call(@person.terms(), try @wrap) }
