@@ -25,14 +25,7 @@ pub type Verb = clear | push | unpush
 pub fn parse(line: Str, directory: Directory) -> Command {
   words = unicode.words(line)
   typed = words.join(" ")
-  match typed.lower_ascii() {
-    "" => return :blank
-    "help" | "?" => return :help
-    "list" => return :list
-    "done" | "quit" => return :done
-    "plan" => return :show_plan
-    else => {}
-  }
+  if parse_alone(typed) is some(command) { return command }
 
   if split_time(words) is some(([word], time)) and word.equals_no_case_ascii("plan") {
     return :set_plan(time)
@@ -45,6 +38,21 @@ pub fn parse(line: Str, directory: Directory) -> Command {
 
   if parse_entry(words, directory) is some(entry) { return entry }
   named else :show(typed)
+}
+
+// No name can change the answer, so this needs no directory.
+pub fn is_done(line: Str) -> Bool { parse_alone(unicode.words(line).join(" ")) is some(:done) }
+
+// The commands that take nothing after them.
+fn parse_alone(typed: Str) -> Command? {
+  match typed.lower_ascii() {
+    "" => :blank
+    "help" | "?" => :help
+    "list" => :list
+    "done" | "quit" => :done
+    "plan" => :show_plan
+    else => none
+  }
 }
 
 fn parse_verb_and_name(words: [Str]) -> Command? {

@@ -69,4 +69,9 @@ expect read("LIST") == :list
 expect read("?") == :help
 expect read("done") == :done
 
+test "the lines that end the wrap are known without the crew" {
+  line = each("done", " DONE\t", "Quit", "done 19:00", "clear done", "list", "")
+  expect is_done(line) == (read(line) is :done)
+}
+
 test "no line makes it panic" (line: Text) { _ = read(line) }

@@ -3,12 +3,9 @@ import io
 import screen_io { Interrupted, ScreenIo }
 import sockets
 import terminal { NoTerminal, PromptIo }
-import unicode
 import extra/prompt
-import extra/term_ui { Completions }
 import ./command
-import ./desk { Desk }
-import ./spelling
+import ./completion { Completer }
 
 // `editor` is none without a terminal that can edit lines. `unread` has the lines that have arrived
 // and are still to be carried out.
@@ -33,9 +30,9 @@ fn run<E>(editor: PromptIo?, work: fn(edit Keyboard) fails E | Interrupted) {
 }
 
 // Returns none at the end of the input.
-pub fn Keyboard.read_line(edit self, desk: Desk) -> Text? {
+pub fn Keyboard.read_line(edit self, completer: Completer) -> Text? {
   while @editor is some(editor) and @unread.is_empty() {
-    match edit_line(editor, "out> ", suggestions(desk), desk) {
+    match edit_line(editor, "out> ", completer.suggestions(), completer) {
       // A paste may have several.
       :text(text) => for line in text.lines() { @unread.push_back(line) }
       :interrupted => {}  // Ctrl-C only drops the line, since leaving would end the wrap.
@@ -58,7 +55,7 @@ spec fn is_no(line: Str) -> Bool {
 
 // Returns none if the question wasn't answered. A list of entries that's piped or pasted in doesn't
 // expect a question, so a line that isn't an answer is kept as the next entry.
-pub fn Keyboard.confirm(edit self, question: Str, desk: Desk) -> Bool? {
+pub fn Keyboard.confirm(edit self, question: Str, completer: Completer) -> Bool? {
   // It's only a yes if one was typed.
   claim if succeeds and result == true {
     last Keyboard.ask(_, asked, _) returned some(line) and asked == question and is_yes(line)
@@ -76,13 +73,13 @@ pub fn Keyboard.confirm(edit self, question: Str, desk: Desk) -> Bool? {
       or (last Keyboard.ask returned some(line) and @unread.any(kept => kept == line))
   }
 
-  line = try @ask(question, desk)
+  line = try @ask(question, completer)
   match line.trim().lower_ascii() {
     "y" | "yes" => true
     "n" | "no" => false
     "" if @editor is not none => false
     else => {
-      @keep(line, desk)
+      @keep(line)
       none
     }
   }
@@ -90,7 +87,7 @@ pub fn Keyboard.confirm(edit self, question: Str, desk: Desk) -> Bool? {
 
 // Puts the question, and returns the next line to arrive, or none at Ctrl-C or Ctrl-D. What's left
 // of a bracketed paste stays unread, so only the keyboard answers a question that it raises.
-fn Keyboard.ask(edit self, question: Str, desk: Desk) -> Text? {
+fn Keyboard.ask(edit self, question: Str, completer: Completer) -> Text? {
   claim before prompt.Input.new(label, _) { label.starts_with(question) }
   claim if succeeds and result is some(line) {
     (last Keyboard.read_plain_line returned some(plain) and line == plain)
@@ -103,21 +100,17 @@ fn Keyboard.ask(edit self, question: Str, desk: Desk) -> Text? {
   }
 
   // `prompt.confirm` won't do, since it drops an early Enter and any line that isn't an answer.
-  typed = edit_line(editor, "{question} [y/N] ", [], desk) catch Interrupted(_) { return none }
+  typed = edit_line(editor, "{question} [y/N] ", [], completer) catch Interrupted(_) { return none }
   :text(text) = typed else return none
 
   (first, more) = text.cut('\n')  // A paste may have several lines.
-  for line in reverse (more else "").lines() { @keep(line, desk) }
+  for line in reverse (more else "").lines() { @keep(line) }
   first
 }
 
 // Makes the line the next entry. But `done` goes last, or the rest of a paste would get no reply.
-fn Keyboard.keep(edit self, line: Str, desk: Desk) {
-  if command.parse(line, desk.directory) is :done {
-    @unread.push_back(line)
-  } else {
-    @unread.push_front(line)
-  }
+fn Keyboard.keep(edit self, line: Str) {
+  if command.is_done(line) { @unread.push_back(line) } else { @unread.push_front(line) }
 }
 
 fn Keyboard.read_plain_line(edit self) -> Text? { (try @reader.read_line()).utf8_lossy() }
@@ -126,25 +119,9 @@ fn edit_line(
   editor: PromptIo,
   label: Str,
   take suggested: List<Text>,
-  desk: Desk,
+  completer: Completer,
 ) -> prompt.LineResult {
   var input = prompt.Input.new(label, suggested)
   input.show_suggestions = true
-  with ScreenIo = editor { input.read(complete: typed => completions(desk, typed)) }
-}
-
-// The editor suggests the rest of its newest matching history entry, so a history of names
-// completes them as they're typed. Those who are still working go last, to be suggested first. The
-// editor goes by the exact text, so each name is there in lower case and with each apostrophe too.
-fn suggestions(desk: Desk) -> List<Text> {
-  rows = desk.sheet.rows.reversed()
-  var names = rows.map(row => row.person.department.name)
-  names.dedup()
-  names.append(rows.sorted_by(row => row.wrap is none).map(row => row.person.name))
-  spelled = names.flat_map(name => spelling.with_each_apostrophe(name))
-  spelled.map(name => unicode.lower(name)) + spelled
-}
-
-fn completions(desk: Desk, typed: Str) -> Completions {
-  Completions { start: 0, candidates: desk.directory.completions(typed).map(name => "{name} ") }
+  with ScreenIo = editor { input.read(complete: typed => completer.completions(typed)) }
 }

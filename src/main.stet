@@ -4,6 +4,7 @@ must only panic explicitly
 import cli
 import io
 import system
+import ./completion { Completer }
 import ./crew_reader
 import ./desk { Desk }
 import ./keyboard { Keyboard, with_keyboard }
@@ -72,7 +73,7 @@ fn take_entries(edit desk: Desk, edit keyboard: Keyboard) {
     last Keyboard.read_line returned none or last Desk.respond returned :leave
   }
 
-  while keyboard.read_line(desk) is some(line) {
+  while keyboard.read_line(completer(desk)) is some(line) {
     if carry_out(line, edit desk, edit keyboard) is :leave { return }
   }
 }
@@ -92,7 +93,7 @@ fn carry_out(line: Str, edit desk: Desk, edit keyboard: Keyboard) -> Next {
   match desk.respond(line) {
     :silence => {}
     :say(text) => Console.print(text)
-    :ask(question) => match keyboard.confirm(question.text, desk) {
+    :ask(question) => match keyboard.confirm(question.text, completer(desk)) {
       some(is_yes) => Console.print(desk.settle(question, is_yes))
       none => Console.print("Nothing entered: the question wasn't answered.")
     }
@@ -100,4 +101,8 @@ fn carry_out(line: Str, edit desk: Desk, edit keyboard: Keyboard) -> Next {
   }
 
   :stay
+}
+
+fn completer(desk: Desk) -> Completer {
+  Completer { rows: desk.sheet.rows, directory: desk.directory }
 }
