@@ -13,39 +13,25 @@ pub type Command =
   | show_plan
   | set_plan(OutTime)
   | mark_out(name: Text, Wrap)
-  | clear(name: Text)
-  | push(name: Text)
-  | unpush(name: Text)
+  | apply(Verb, name: Text)
   | show(name: Text)
   | time_after_verb(Verb)  // A slip, such as "push 08:00" for "plan 08:00".
 
 // The commands that take a name.
 pub type Verb = clear | push | unpush
 
+// A command that takes no name wins over any name.
 pub fn parse(line: Str, directory: Directory) -> Command {
   words = unicode.words(line)
-  typed = words.join(" ")
-  if parse_alone(typed) is some(command) { return command }
-
-  if split_time(words) is some(([word], time)) and word.equals_no_case_ascii("plan") {
-    return :set_plan(time)
-  }
-
-  // A whole name comes first, or asking for Driver 1900's call would mark them out at 19:00.
-  named = parse_verb_and_name(words)
-  if named is some(command) and directory.has(words[1..].join(" ")) { return command }
-  if directory.has(typed) { return :show(typed) }
-
-  if parse_entry(words, directory) is some(entry) { return entry }
-  named else :show(typed)
+  parse_alone(words) else parse_plan(words) else parse_named(words, directory)
 }
 
 // No name can change the answer, so this needs no directory.
-pub fn is_done(line: Str) -> Bool { parse_alone(unicode.words(line).join(" ")) is some(:done) }
+pub fn is_done(line: Str) -> Bool { parse_alone(unicode.words(line)) is some(:done) }
 
 // The commands that take nothing after them.
-fn parse_alone(typed: Str) -> Command? {
-  match typed.lower_ascii() {
+fn parse_alone(words: [Str]) -> Command? {
+  match words.join(" ").lower_ascii() {
     "" => :blank
     "help" | "?" => :help
     "list" => :list
@@ -55,33 +41,59 @@ fn parse_alone(typed: Str) -> Command? {
   }
 }
 
-fn parse_verb_and_name(words: [Str]) -> Command? {
+fn parse_plan(words: [Str]) -> Command? {
+  some(([word], time)) = split_time(words) else return none
+  if word.equals_no_case_ascii("plan") { :set_plan(time) } else { none }
+}
+
+// One way to read a line: the words that it takes for a name, and what the line then asks for.
+data Reading { name: Text, command: Command }
+
+// A name may have any words in it, so a line can have several readings. An untimed walk is a name
+// and then "walk", with the time left out, and marks nobody out.
+fn parse_named(words: [Str], directory: Directory) -> Command {
+  as_verb = read_as_verb(words)
+  as_name = read_as_name(words)
+  untimed = (as_verb else as_name).command
+  (before_walk, walk) = split_last(words, ["walk", "walking", "w"])
+  as_untimed_walk = walk.map(_ => Reading { name: before_walk.join(" "), command: untimed })
+  as_entry = read_as_entry(before_walk, is_walking: walk is not none)
+
+  // The first reading with a whole name wins. An entry is last, or "Driver 1900" and
+  // "Driver 1900 walk" would mark Driver 1900 out at 19:00.
+  for reading in [as_verb, as_name, as_untimed_walk, as_entry] {
+    if reading is some(found) and directory.has(found.name) { return found.command }
+  }
+
+  // Otherwise it's a part of a name, and an entry comes first. But a verb isn't taken for the start
+  // of a name there, or "push 08:00" would mark Pushpa out.
+  entry = as_entry else return untimed
+  if parse_verb(entry.name) is some(verb) { :time_after_verb(verb) } else { entry.command }
+}
+
+// VERB NAME
+fn read_as_verb(words: [Str]) -> Reading? {
   if words.size < 2 { return none }
 
+  verb = try parse_verb(words[0])
   name = words[1..].join(" ")
-  match try parse_verb(words[0]) {
-    :clear => :clear(name)
-    :push => :push(name)
-    :unpush => :unpush(name)
-  }
+  Reading { name, command: :apply(verb, name) }
+}
+
+// NAME
+fn read_as_name(words: [Str]) -> Reading {
+  name = words.join(" ")
+  Reading { name, command: :show(name) }
+}
+
+// NAME TIME [am|pm]
+fn read_as_entry(words: [Str], is_walking: Bool) -> Reading? {
+  (before_time, out) = try split_time(words)
+  name = before_time.join(" ")
+  Reading { name, command: :mark_out(name, Wrap { out, is_walking }) }
 }
 
 fn parse_verb(word: Str) -> Verb? { Verb.from_name(word.lower_ascii()) }
-
-// Reads NAME TIME [am|pm] [walk] from its end, since a name may have any words in it.
-fn parse_entry(words: [Str], directory: Directory) -> Command? {
-  (before_walk, walk) = split_last(words, ["walk", "walking", "w"])
-  if directory.has(before_walk.join(" ")) { return none }  // The time was left out.
-
-  (name, out) = try split_time(before_walk)
-
-  // A verb isn't taken for the start of a name, or "push 08:00" would mark Pushpa out.
-  if name is [word] and parse_verb(word) is some(verb) and not directory.has(word) {
-    return :time_after_verb(verb)
-  }
-
-  :mark_out(name.join(" "), Wrap { out, is_walking: walk is not none })
-}
 
 // Takes a time off the end, if there's at least one word before it.
 fn split_time(words: [Str]) -> ([Str], OutTime)? {

@@ -23,13 +23,17 @@ test "a name may look like a command or a time" {
 test "a whole name isn't taken for an entry or a command" {
   name = each("Driver 1900", "unit 2 pm", "Clear Day", "Push Pin")
   expect read(name) == :show(name)
-  expect read("clear {name}") == :clear(name)
-  expect read("push {name}") == :push(name)
-  expect read("unpush {name}") == :unpush(name)
+  expect read("clear {name}") == :apply(:clear, name)
+  expect read("push {name}") == :apply(:push, name)
+  expect read("unpush {name}") == :apply(:unpush, name)
 }
 
 test "a walking wrap with its time left out doesn't take one from the name" {
   expect read("Driver 1900 walk") == :show("Driver 1900 walk")
+}
+
+test "a walking wrap with its time left out is still read as a verb and a name, if it can be" {
+  expect read("Push Pin walk") == :apply(:push, "Pin walk")
 }
 
 test "a line that isn't quite an entry marks nobody out" {
@@ -57,14 +61,14 @@ test "a verb alone is the start of a name, but not with a time after it" {
 
 test "a verb and a time are read as a whole name, or a verb and one, if there is one" {
   directory = Directory.new(samples.crew_in("{samples.crew_file}\n  1900\n  Clear 2000"))
-  expect parse("push 1900", directory) == :push("1900")
+  expect parse("push 1900", directory) == :apply(:push, "1900")
   expect parse("clear 2000", directory) == :show("clear 2000")
 }
 
 expect read(" ") == :blank
-expect read("Clear Ana Ruiz") == :clear("Ana Ruiz")
-expect read("PUSH ana") == :push("ana")
-expect read("Unpush  ana r") == :unpush("ana r")
+expect read("Clear Ana Ruiz") == :apply(:clear, "Ana Ruiz")
+expect read("PUSH ana") == :apply(:push, "ana")
+expect read("Unpush  ana r") == :apply(:unpush, "ana r")
 expect read("LIST") == :list
 expect read("?") == :help
 expect read("done") == :done

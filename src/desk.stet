@@ -74,7 +74,7 @@ pub fn Desk.respond(edit self, line: Str) -> Reply {
           and result == :say(report.calls(@sheet, name))
       }
     }
-    :clear(typed)
+    :apply(:clear, typed)
       if (old @directory).matches(typed) is [name] and is_anyone_out(old @sheet, name) =>
         @sheet == old @sheet and asks(result, name, :clear, report.clear_question(@sheet, name))
     :show(typed) if (old @directory).matches(typed) is [name] =>
@@ -83,10 +83,12 @@ pub fn Desk.respond(edit self, line: Str) -> Reply {
       is_planned(old @sheet, @sheet, plan) and result == :say(report.plan_report(@sheet, plan))
     :show_plan if (old @sheet).plan is some(plan) =>
       @sheet == old @sheet and result == :say(report.plan_report(@sheet, plan))
-    :push(typed) if (old @sheet).plan is not none and (old @directory).matches(typed) is [name] =>
-      is_push_set(old @sheet, @sheet, name, true) and result == :say(report.calls(@sheet, name))
-    :unpush(typed) if (old @sheet).plan is not none and (old @directory).matches(typed) is [name] =>
-      is_push_set(old @sheet, @sheet, name, false) and result == :say(report.calls(@sheet, name))
+    :apply(:push, typed)
+      if (old @sheet).plan is not none and (old @directory).matches(typed) is [name] =>
+        is_push_set(old @sheet, @sheet, name, true) and result == :say(report.calls(@sheet, name))
+    :apply(:unpush, typed)
+      if (old @sheet).plan is not none and (old @directory).matches(typed) is [name] =>
+        is_push_set(old @sheet, @sheet, name, false) and result == :say(report.calls(@sheet, name))
     :list => @sheet == old @sheet and result == :say(report.listing(@sheet))
     else => @sheet == old @sheet and result is not :ask(_)
   }
@@ -103,10 +105,10 @@ pub fn Desk.respond(edit self, line: Str) -> Reply {
     :done => :leave
     :show_plan => :say(report.plan_report(@sheet, @current_plan()))
     :set_plan(typed) => @set_plan(typed)
-    :push(typed) => @set_push(typed, has_push: true)
-    :unpush(typed) => @set_push(typed, has_push: false)
+    :apply(:push, typed) => @set_push(typed, has_push: true)
+    :apply(:unpush, typed) => @set_push(typed, has_push: false)
     :show(typed) => :say(report.calls(@sheet, @resolve(typed)))
-    :clear(typed) => @offer_to_clear(@resolve(typed))
+    :apply(:clear, typed) => @offer_to_clear(@resolve(typed))
     :mark_out(typed, wrap) => @mark_out(@resolve(typed), wrap)
     :time_after_verb(verb) => :say("Nothing entered: {verb.name} takes a name, not a time.")
   } catch refusal {
