@@ -2,7 +2,7 @@
 must not panic  // Nothing is saved, so a panic would lose every time that's been entered.
 
 import printf
-import ./clock { Plan }
+import ./clock
 import ./command
 import ./crew { Crew, is_unambiguous }
 import ./names { Directory }
@@ -34,7 +34,14 @@ type Change = overwrite(Wrap) | clear
 
 pub type Reply = silence | say(Text) | ask(Question) | leave
 
-type Refusal { message: Text }
+// Why a line wasn't carried out. Each is a failure, which `Desk.respond` turns into the reply.
+type Refusal =
+  | unknown_name(typed: Text)
+  | unclear_name(typed: Text, matches: List<Text>)
+  | time_after_verb(command.Verb)
+  | nothing_to_clear(name: Text)
+  | plan_off_quarter_hour
+  | no_plan
 
 pub fn Desk.new(crew: Crew) -> Desk {
   proved require is_unambiguous(crew.departments, crew.people)
@@ -103,16 +110,16 @@ pub fn Desk.respond(edit self, line: Str) -> Reply {
     :help => :say(help)
     :list => :say(report.listing(@sheet))
     :done => :leave
-    :show_plan => :say(report.plan_report(@sheet, @current_plan()))
+    :show_plan => @show_plan()
     :set_plan(typed) => @set_plan(typed)
     :apply(:push, typed) => @set_push(typed, has_push: true)
     :apply(:unpush, typed) => @set_push(typed, has_push: false)
     :show(typed) => :say(report.calls(@sheet, @resolve(typed)))
     :apply(:clear, typed) => @offer_to_clear(@resolve(typed))
     :mark_out(typed, wrap) => @mark_out(@resolve(typed), wrap)
-    :time_after_verb(verb) => :say("Nothing entered: {verb.name} takes a name, not a time.")
+    :time_after_verb(verb) => fail Refusal.time_after_verb(verb)
   } catch refusal {
-    :say(refusal.message)
+    :say(refusal.message())
   }
 }
 
@@ -152,38 +159,48 @@ fn Desk.mark_out(edit self, name: Str, wrap: Wrap) -> Reply {
 }
 
 fn Desk.offer_to_clear(self, name: Str) -> Reply {
-  if not @sheet.has_time_for(name) { return :say("{name} has no time to clear.") }
+  if not @sheet.has_time_for(name) { fail Refusal.nothing_to_clear(name) }
   :ask(Question { text: report.clear_question(@sheet, name), name, change: :clear })
 }
 
+fn Desk.show_plan(self) -> Reply {
+  plan = @sheet.plan else fail Refusal.no_plan
+  :say(report.plan_report(@sheet, plan))
+}
+
 fn Desk.set_plan(edit self, typed: OutTime) -> Reply {
-  plan =
-    clock.plan_at(typed) else return :say("Nothing entered: the plan has to be on a quarter hour.")
+  plan = clock.plan_at(typed) else fail Refusal.plan_off_quarter_hour
   @sheet.set_plan(plan)
   :say(report.plan_report(@sheet, plan))
 }
 
 fn Desk.set_push(edit self, typed: Str, has_push: Bool) -> Reply {
-  _ = @current_plan()  // Without a plan, that's the reply even for an unknown name.
+  if @sheet.plan is none { fail Refusal.no_plan }  // This is the reply even for an unknown name.
   name = @resolve(typed)
   @sheet.set_push(name, has_push)
   :say(report.calls(@sheet, name))
 }
 
-fn Desk.current_plan(self) -> Plan {
-  @sheet.plan else fail Refusal { message: "There's no plan yet. Type plan TIME." }
-}
-
 // The one name that's meant, as the crew file spells it.
 fn Desk.resolve(self, typed: Str) -> Text {
-  quoted = "\"{printf.replace_control_chars(typed)}\""
   match @directory.matches(typed) {
     [name] => name
-    [] => fail Refusal {
-      message: "Nothing entered: {quoted} isn't on the list. Type NAME TIME, or help.",
-    }
-    several => fail Refusal {
-      message: "Nothing entered: {quoted} could be {several.join(" or ")}.",
-    }
+    [] => fail Refusal.unknown_name(typed)
+    several => fail Refusal.unclear_name(typed, several)
   }
 }
+
+fn Refusal.message(self) -> Text {
+  match self {
+    :unknown_name(typed) =>
+      "Nothing entered: {quoted(typed)} isn't on the list. Type NAME TIME, or help."
+    :unclear_name(typed, matches) =>
+      "Nothing entered: {quoted(typed)} could be {matches.join(" or ")}."
+    :time_after_verb(verb) => "Nothing entered: {verb.name} takes a name, not a time."
+    :nothing_to_clear(name) => "{name} has no time to clear."
+    :plan_off_quarter_hour => "Nothing entered: the plan has to be on a quarter hour."
+    :no_plan => "There's no plan yet. Type plan TIME."
+  }
+}
+
+fn quoted(typed: Str) -> Text { "\"{printf.replace_control_chars(typed)}\"" }
