@@ -42,8 +42,9 @@ fn parse_alone(words: [Str]) -> Command? {
 }
 
 fn parse_plan(words: [Str]) -> Command? {
-  some(([word], time)) = split_time(words) else return none
-  if word.equals_no_case_ascii("plan") { :set_plan(time) } else { none }
+  [first, ..] = words else return none
+  if not first.equals_no_case_ascii("plan") { return none }
+  if split_time(words) is some(([_], time)) { :set_plan(time) } else { none }
 }
 
 // One way to read a line: the words that it takes for a name, and what the line then asks for.
