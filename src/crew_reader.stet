@@ -6,6 +6,8 @@
 //     Camera: rest 11h, walk 20m, precall 30m
 //       Ana Ruiz, rest 12h
 //       Ben Okafor
+must not panic  // Whatever is in the file, the desk has to start or say what is wrong.
+
 import ./clock { ClockTime }
 import ./crew { Crew, Department, Person, is_unambiguous }
 import ./crew_line { Heading, Problem, WrittenRest }
