@@ -37,8 +37,8 @@
 - Before there's a plan, `plan` alone, `push NAME` and `unpush NAME` only say so, even if the name isn't on the list.
 - A push belongs to each person, so `unpush` can take one person out of a department's push. It lasts through new plans, new out times and `clear`. Someone only counts as pushed if it really makes them later.
 - The earliest general call may be on any day, or before the plan. It's left off if everyone who is out has a push.
-- The report keeps the file's order for those who are forced by the same amount, and for "out by" lines.
-- "Out by" ignores pushes. A department's line is left off once everyone on its rest is out.
+- The report keeps the file's order for those who are forced by the same amount.
+- "Out by" ignores pushes. A department's line is left off once everyone on its rest is out, and the lines of its people with their own rest follow it in the file's order.
 
 ### The crew file and exit codes
 - After a person's last comma, "rest" is a word if a space, a digit or the end of the line follows it. So `Ana, rest12h` gives a rest, as it does for a department.
