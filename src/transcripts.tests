@@ -992,3 +992,274 @@ test "help lists the commands, and a call may be today or in two days" with scen
     """
   expect_session(crew_file, input, printed)
 }
+
+test "the whole crew's call comes back down when a time is overwritten or cleared" with scenarios {
+  crew_file = settings + """
+    Camera: rest 11h, walk 20m
+      Ana Ruiz
+      Ben Okafor
+    Grip: rest 10h, walk 30m
+      Andy Bell
+    """
+  input = """
+    plan 07:00
+    ben 20:30
+    ana 22:00
+    ana 19:00
+    y
+    clear ben
+    y
+    clear ana
+    y
+    """
+  printed = """
+    Camera (rest 11h, walk 20m)
+      Ana Ruiz    not out
+      Ben Okafor  not out
+    Grip (rest 10h, walk 30m)
+      Andy Bell  not out
+    Whole crew: nobody is out yet.
+    Type a name or a department and its out time, or help.
+      Camera: out by 20:05, or 19:45 walking
+      Grip: out by 21:05, or 20:35 walking
+    Whole crew: nobody is out yet.
+    Plan 07:00 tomorrow: 0 forced, 0 pushed.
+      Ben Okafor  out 20:30  counts as 20:30  call 07:30 tomorrow
+        due 07:00 tomorrow, FORCED by 30m
+    Whole crew: earliest call 07:30 tomorrow so far, with 2 not out.
+    Plan 07:00 tomorrow: 1 forced, 0 pushed. Earliest general call 07:30 tomorrow, set by Ben Okafor.
+      Ana Ruiz  out 22:00  counts as 22:00  call 09:00 tomorrow
+        due 07:00 tomorrow, FORCED by 2h
+    Whole crew: earliest call 09:00 tomorrow so far, with 1 not out.
+    Plan 07:00 tomorrow: 2 forced, 0 pushed. Earliest general call 09:00 tomorrow, set by Ana Ruiz.
+    Ana Ruiz is already out at 22:00.
+    Overwrite with 19:00? [y/n]
+      Ana Ruiz  out 19:00  counts as 19:00  call 06:00 tomorrow
+        due 07:00 tomorrow
+    Whole crew: earliest call 07:30 tomorrow so far, with 1 not out.
+    Plan 07:00 tomorrow: 1 forced, 0 pushed. Earliest general call 07:30 tomorrow, set by Ben Okafor.
+    Ben Okafor is already out at 20:30.
+    Clear this time? [y/n]
+      Ben Okafor  not out
+    Whole crew: earliest call 06:00 tomorrow so far, with 2 not out.
+    Plan 07:00 tomorrow: 0 forced, 0 pushed. Earliest general call 06:00 tomorrow, set by Ana Ruiz.
+    Ana Ruiz is already out at 19:00.
+    Clear this time? [y/n]
+      Ana Ruiz  not out
+    Whole crew: nobody is out yet.
+    Plan 07:00 tomorrow: 0 forced, 0 pushed.
+
+    Camera (rest 11h, walk 20m)
+      Ana Ruiz    not out
+      Ben Okafor  not out
+    Grip (rest 10h, walk 30m)
+      Andy Bell  not out
+    Whole crew: nobody is out yet.
+    Plan 07:00 tomorrow: 0 forced, 0 pushed.
+    """
+  expect_session(crew_file, input, printed)
+}
+
+test "the earliest general call is set only by those who have no push" with scenarios {
+  crew_file = settings + """
+    Camera: rest 11h, walk 20m
+      Ana Ruiz, rest 12h
+      Ben Okafor
+    Hair: rest 10h, walk 15m, precall 1h30m
+      Mia Cole
+    """
+  input = """
+    mia 21:30
+    ben 22:00
+    ana 21:00
+    plan 07:00
+    push ana
+    push ben
+    push hair
+    unpush camera
+    """
+  printed = """
+    Camera (rest 11h, walk 20m)
+      Ana Ruiz (rest 12h)  not out
+      Ben Okafor           not out
+    Hair (rest 10h, walk 15m, precall 1h30m)
+      Mia Cole  not out
+    Whole crew: nobody is out yet.
+    Type a name or a department and its out time, or help.
+      Mia Cole  out 21:30  counts as 21:30  call 07:30 tomorrow
+    Whole crew: earliest call 07:30 tomorrow so far, with 2 not out.
+      Ben Okafor  out 22:00  counts as 22:00  call 09:00 tomorrow
+    Whole crew: earliest call 09:00 tomorrow so far, with 1 not out.
+      Ana Ruiz (rest 12h)  out 21:00  counts as 21:00  call 09:00 tomorrow
+    Whole crew: earliest call 09:00 tomorrow. Everyone is out.
+      Ana Ruiz: FORCED by 2h
+      Ben Okafor: FORCED by 2h
+      Mia Cole: FORCED by 2h
+    Whole crew: earliest call 09:00 tomorrow. Everyone is out.
+    Plan 07:00 tomorrow: 3 forced, 0 pushed. Earliest general call 09:00 tomorrow, set by Ana Ruiz and 2 more.
+      Ana Ruiz (rest 12h)  out 21:00  counts as 21:00  call 09:00 tomorrow
+        due 09:00 tomorrow, pushed by 2h
+    Whole crew: earliest call 09:00 tomorrow. Everyone is out.
+    Plan 07:00 tomorrow: 2 forced, 1 pushed. Earliest general call 09:00 tomorrow, set by Ben Okafor and 1 more.
+      Ben Okafor  out 22:00  counts as 22:00  call 09:00 tomorrow
+        due 09:00 tomorrow, pushed by 2h
+    Whole crew: earliest call 09:00 tomorrow. Everyone is out.
+    Plan 07:00 tomorrow: 1 forced, 2 pushed. Earliest general call 09:00 tomorrow, set by Mia Cole.
+      Mia Cole  out 21:30  counts as 21:30  call 07:30 tomorrow
+        due 07:30 tomorrow, pushed by 2h
+    Whole crew: earliest call 09:00 tomorrow. Everyone is out.
+    Plan 07:00 tomorrow: 0 forced, 3 pushed.
+      Ana Ruiz (rest 12h)  out 21:00  counts as 21:00  call 09:00 tomorrow
+        due 07:00 tomorrow, FORCED by 2h
+      Ben Okafor           out 22:00  counts as 22:00  call 09:00 tomorrow
+        due 07:00 tomorrow, FORCED by 2h
+    Whole crew: earliest call 09:00 tomorrow. Everyone is out.
+    Plan 07:00 tomorrow: 2 forced, 1 pushed. Earliest general call 09:00 tomorrow, set by Ana Ruiz and 1 more.
+
+    Camera (rest 11h, walk 20m)
+      Ana Ruiz (rest 12h)  out 21:00  counts as 21:00  call 09:00 tomorrow
+        due 07:00 tomorrow, FORCED by 2h
+      Ben Okafor           out 22:00  counts as 22:00  call 09:00 tomorrow
+        due 07:00 tomorrow, FORCED by 2h
+    Hair (rest 10h, walk 15m, precall 1h30m)
+      Mia Cole  out 21:30  counts as 21:30  call 07:30 tomorrow
+        due 07:30 tomorrow, pushed by 2h
+    Whole crew: earliest call 09:00 tomorrow. Everyone is out.
+    Plan 07:00 tomorrow: 2 forced, 1 pushed. Earliest general call 09:00 tomorrow, set by Ana Ruiz and 1 more.
+    """
+  expect_session(crew_file, input, printed)
+}
+
+test "a push that comes before the out time counts only under a plan that's too early"
+    with scenarios {
+  crew_file = settings + """
+    Camera: rest 11h, walk 20m
+      Ana Ruiz
+    Hair: rest 10h, walk 15m, precall 1h30m
+      Mia Cole
+    """
+  input = """
+    plan 07:00
+    push mia
+    mia 22:00
+    ana 21:00
+    plan 08:00
+    plan 09:30
+    plan 06:00
+    unpush mia
+    """
+  printed = """
+    Camera (rest 11h, walk 20m)
+      Ana Ruiz  not out
+    Hair (rest 10h, walk 15m, precall 1h30m)
+      Mia Cole  not out
+    Whole crew: nobody is out yet.
+    Type a name or a department and its out time, or help.
+      Camera: out by 20:05, or 19:45 walking
+      Hair: out by 19:35, or 19:20 walking
+    Whole crew: nobody is out yet.
+    Plan 07:00 tomorrow: 0 forced, 0 pushed.
+      Mia Cole  not out
+    Whole crew: nobody is out yet.
+    Plan 07:00 tomorrow: 0 forced, 0 pushed.
+      Mia Cole  out 22:00  counts as 22:00  call 08:00 tomorrow
+        due 08:00 tomorrow, pushed by 2h30m
+    Whole crew: earliest call 08:00 tomorrow so far, with 1 not out.
+    Plan 07:00 tomorrow: 0 forced, 1 pushed.
+      Ana Ruiz  out 21:00  counts as 21:00  call 08:00 tomorrow
+        due 07:00 tomorrow, FORCED by 1h
+    Whole crew: earliest call 08:00 tomorrow. Everyone is out.
+    Plan 07:00 tomorrow: 1 forced, 1 pushed. Earliest general call 08:00 tomorrow, set by Ana Ruiz.
+    Whole crew: earliest call 08:00 tomorrow. Everyone is out.
+    Plan 08:00 tomorrow: 0 forced, 1 pushed. Earliest general call 08:00 tomorrow, set by Ana Ruiz.
+    Whole crew: earliest call 08:00 tomorrow. Everyone is out.
+    Plan 09:30 tomorrow: 0 forced, 0 pushed. Earliest general call 08:00 tomorrow, set by Ana Ruiz.
+      Ana Ruiz: FORCED by 2h
+    Whole crew: earliest call 08:00 tomorrow. Everyone is out.
+    Plan 06:00 tomorrow: 1 forced, 1 pushed. Earliest general call 08:00 tomorrow, set by Ana Ruiz.
+      Mia Cole  out 22:00  counts as 22:00  call 08:00 tomorrow
+        due 04:30 tomorrow, FORCED by 3h30m
+    Whole crew: earliest call 08:00 tomorrow. Everyone is out.
+    Plan 06:00 tomorrow: 2 forced, 0 pushed. Earliest general call 09:30 tomorrow, set by Mia Cole.
+
+    Camera (rest 11h, walk 20m)
+      Ana Ruiz  out 21:00  counts as 21:00  call 08:00 tomorrow
+        due 06:00 tomorrow, FORCED by 2h
+    Hair (rest 10h, walk 15m, precall 1h30m)
+      Mia Cole  out 22:00  counts as 22:00  call 08:00 tomorrow
+        due 04:30 tomorrow, FORCED by 3h30m
+    Whole crew: earliest call 08:00 tomorrow. Everyone is out.
+    Plan 06:00 tomorrow: 2 forced, 0 pushed. Earliest general call 09:30 tomorrow, set by Mia Cole.
+    """
+  expect_session(crew_file, input, printed)
+}
+
+test "a department's name covers nobody in one whose name only begins with it" with scenarios {
+  crew_file = settings + """
+    Unit 1: rest 10h, walk 20m
+      Pat One
+    Unit 10: rest 10h, walk 20m
+      Pat Ten
+      Sam Ten, rest 12h
+    Unit 11: rest 10h, walk 20m
+      Sam Eleven
+    """
+  input = """
+    plan 06:00
+    unit 1 20:00 walk
+    unit 10 19:00
+    clear unit 1
+    y
+    plan
+    """
+  printed = """
+    Unit 1 (rest 10h, walk 20m)
+      Pat One  not out
+    Unit 10 (rest 10h, walk 20m)
+      Pat Ten             not out
+      Sam Ten (rest 12h)  not out
+    Unit 11 (rest 10h, walk 20m)
+      Sam Eleven  not out
+    Whole crew: nobody is out yet.
+    Type a name or a department and its out time, or help.
+      Unit 1: out by 20:05, or 19:45 walking
+      Unit 10: out by 20:05, or 19:45 walking
+      Sam Ten: out by 18:05, or 17:45 walking
+      Unit 11: out by 20:05, or 19:45 walking
+    Whole crew: nobody is out yet.
+    Plan 06:00 tomorrow: 0 forced, 0 pushed.
+      Pat One  out 20:00 + 20m walk  counts as 20:15  call 06:15 tomorrow
+        due 06:00 tomorrow, FORCED by 15m
+    Whole crew: earliest call 06:15 tomorrow so far, with 3 not out.
+    Plan 06:00 tomorrow: 1 forced, 0 pushed. Earliest general call 06:15 tomorrow, set by Pat One.
+      Pat Ten             out 19:00  counts as 19:00  call 05:00 tomorrow
+        due 06:00 tomorrow
+      Sam Ten (rest 12h)  out 19:00  counts as 19:00  call 07:00 tomorrow
+        due 06:00 tomorrow, FORCED by 1h
+    Whole crew: earliest call 07:00 tomorrow so far, with 1 not out.
+    Plan 06:00 tomorrow: 2 forced, 0 pushed. Earliest general call 07:00 tomorrow, set by Sam Ten.
+    Pat One is already out at 20:00 + 20m walk.
+    Clear this time? [y/n]
+      Pat One  not out
+    Whole crew: earliest call 07:00 tomorrow so far, with 2 not out.
+    Plan 06:00 tomorrow: 1 forced, 0 pushed. Earliest general call 07:00 tomorrow, set by Sam Ten.
+      Sam Ten: FORCED by 1h
+      Unit 1: out by 20:05, or 19:45 walking
+      Unit 11: out by 20:05, or 19:45 walking
+    Whole crew: earliest call 07:00 tomorrow so far, with 2 not out.
+    Plan 06:00 tomorrow: 1 forced, 0 pushed. Earliest general call 07:00 tomorrow, set by Sam Ten.
+
+    Unit 1 (rest 10h, walk 20m)
+      Pat One  not out
+    Unit 10 (rest 10h, walk 20m)
+      Pat Ten             out 19:00  counts as 19:00  call 05:00 tomorrow
+        due 06:00 tomorrow
+      Sam Ten (rest 12h)  out 19:00  counts as 19:00  call 07:00 tomorrow
+        due 06:00 tomorrow, FORCED by 1h
+    Unit 11 (rest 10h, walk 20m)
+      Sam Eleven  not out
+    Whole crew: earliest call 07:00 tomorrow so far, with 2 not out.
+    Plan 06:00 tomorrow: 1 forced, 0 pushed. Earliest general call 07:00 tomorrow, set by Sam Ten.
+    """
+  expect_session(crew_file, input, printed)
+}
