@@ -11,8 +11,9 @@ pub spec fn covers(name: Str, person: Person) -> Bool {
   name == person.name or name == person.department.name
 }
 
+// An entry asks this of every row. With the department first, `rows_of` compiles to a shorter loop.
 fn Row.answers_to(self, name: Str) -> Bool {
-  @person.name == name or @person.department.name == name
+  @person.department.name == name or @person.name == name
 }
 
 pub type Sheet {
@@ -54,7 +55,7 @@ pub spec fn is_anyone_out(sheet: Sheet, name: Str) -> Bool {
 pub fn Sheet.has_time_for(self, name: Str) -> Bool {
   claim result == is_anyone_out(self, name)
 
-  @rows.any(row => row.answers_to(name) and row.wrap is not none)
+  @rows.any(row => row.wrap is not none and row.answers_to(name))
 }
 
 // Those whom the name covers have the typed time, on its day, and nothing else has changed.
@@ -82,7 +83,7 @@ pub fn Sheet.mark_out(edit self, name: Str, typed: Wrap, overwrite: Bool) {
 
   wrap = Wrap { ..typed, out: clock.place_in_day(typed.out, @first_call) }
   for edit row in @rows {
-    if row.answers_to(name) and (overwrite or row.wrap is none) { row.wrap = wrap }
+    if (overwrite or row.wrap is none) and row.answers_to(name) { row.wrap = wrap }
   }
 }
 
@@ -155,4 +156,7 @@ pub fn Sheet.crew_call(self) -> Int? {
   @rows.filter_map(row => row.earliest_call()).max()
 }
 
-pub fn Row.earliest_call(self) -> Int? { turnaround.earliest_call(@person.terms(), try @wrap) }
+pub fn Row.earliest_call(self) -> Int? {
+  wrap = try @wrap  // This comes first, so that no terms are fetched for someone who isn't out.
+  turnaround.earliest_call(@person.terms(), wrap)
+}
