@@ -63,7 +63,8 @@ pub fn earliest_call(terms: Terms, wrap: Wrap) -> Int {
   max(rested, release_time(terms, wrap)).round_up(quarter_hour)
 }
 
-fn release_time(terms: Terms, wrap: Wrap) -> Int {
+// A Size is never negative, which makes it cheaper to round.
+fn release_time(terms: Terms, wrap: Wrap) -> Size {
   wrap.out + (if wrap.is_walking { terms.allowance } else { 0 })
 }
 
