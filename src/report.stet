@@ -135,9 +135,16 @@ fn crew_call_line(sheet: Sheet) -> Text {
 }
 
 fn plan_line(rows: [Row], plan: Plan) -> Text {
-  standings = rows.filter_map(row => planning.due(row, plan)?.standing)
-  forced = standings.count(standing => standing is :forced(_))
-  pushed = standings.count(standing => standing is :pushed(_))
+  var forced = 0, pushed = 0
+  for row in rows {
+    due = planning.due(row, plan) else continue
+    match due.standing {
+      :rested => {}
+      :forced(_) => forced += 1
+      :pushed(_) => pushed += 1
+    }
+  }
+
   counts = "Plan {call_text(plan)}: {forced} forced, {pushed} pushed."
   earliest = planning.earliest_general_call(rows) else return counts
   set_by = first_and_more(planning.setters(rows, earliest))
