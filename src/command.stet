@@ -58,18 +58,18 @@ fn parse_named(words: [Str], directory: Directory) -> Command {
   untimed = (as_verb else as_name).command
   (before_walk, walk) = split_last(words, ["walk", "walking", "w"])
   as_untimed_walk = walk.map(_ => Reading { name: before_walk.join(" "), command: untimed })
-  as_entry = read_as_entry(before_walk, is_walking: walk is not none)
 
-  // The first reading with a whole name wins. An entry is last, or "Driver 1900" and
+  // The first reading with a whole name wins. An entry comes after them, or "Driver 1900" and
   // "Driver 1900 walk" would mark Driver 1900 out at 19:00.
-  for reading in [as_verb, as_name, as_untimed_walk, as_entry] {
+  for reading in [as_verb, as_name, as_untimed_walk] {
     if reading is some(found) and directory.has(found.name) { return found.command }
   }
 
-  // Otherwise it's a part of a name, and an entry comes first. But a verb isn't taken for the start
-  // of a name there, or "push 08:00" would mark Pushpa out.
-  entry = as_entry else return untimed
-  if parse_verb(entry.name) is some(verb) { :time_after_verb(verb) } else { entry.command }
+  // An entry only needs a part of a name. But a verb isn't taken for one, or "push 08:00" would
+  // mark Pushpa out.
+  entry = read_as_entry(before_walk, is_walking: walk is not none) else return untimed
+  verb = parse_verb(entry.name) else return entry.command
+  if directory.has(entry.name) { entry.command } else { :time_after_verb(verb) }
 }
 
 // VERB NAME
